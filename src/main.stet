@@ -1,0 +1,46 @@
+// DISTRICT_TOKENS=name:token,… stitcher --listen HOST:PORT [--data DIR]
+//
+// Joins districts' maps of an invasive plant along their borders. README.md has the protocol.
+import cli
+import net
+import system
+import tasks
+import server/config
+import server/listener
+import server/saved_state
+import ./state { database }
+import ./surveys { Name }
+import ./talk
+
+data Options is cli.Cli {
+  listen: net.Address,  // where the districts connect
+  data: cli.File?,      // the folder that holds the map (data by default)
+}
+
+// The exit code is 2 for a bad setting, 3 if the data is in use, 4 if it's damaged, and 1 for any
+// other failure.
+fn main() {
+  system.private_file_modes()  // so that this machine's other users can't read what it saves
+  options = cli.read<Options>("stitcher")
+  tokens = config.tokens_from_env("DISTRICT_TOKENS")
+  if tokens.names().any(name => Name.of(name) is none) {
+    fail config.exit_error(2, "a district's name is 1 to 64 letters, digits, '-', '_' or '.'")
+  }
+
+  data: Path = options.data?.path() else "data"
+  with saved_state.Store = database.open_in(data, saved_state.Options {}) {
+    database.upkeep().run(() => listen(options.listen, tokens))
+  }
+}
+
+fn listen(address: net.Address, tokens: config.Tokens) {
+  has_listened = listener.serve(
+    address.host,
+    address.port,
+    talk.options,
+    port => Console.line("listening on {address.line_with_port(port)}"),
+    connection => talk.handle_connection(edit connection, tokens),
+    talk.send_goodbye,
+  )
+  if not has_listened { tasks.quit(1) }
+}

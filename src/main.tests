@@ -1,0 +1,77 @@
+// These tests run the real main on a simulated network, disk and clock.
+import tasks
+import server/scenarios { checkpoint, power_loss, send_sigterm, set_disk_fault, start, write_bytes }
+
+with scenarios
+
+const tokens = "DISTRICT_TOKENS=west:secret-token-of-west,east:secret-token-of-east"
+
+fn with_server(scenario: fn()) {
+  scenarios.run(main, settings: ["--listen", "127.0.0.1:8090", tokens], scenario)
+}
+
+// Sends lines on the named connection, which stays open, and returns the reply.
+fn send(connection: Str, lines: Str) -> Text {
+  write_bytes(connection, "{lines}\n", 10s).bytes().utf8_lossy().trim_end()
+}
+
+fn sign_in(connection: Str, district: Str) {
+  expect send(connection, "AUTH secret-token-of-{district}") == "OK {district}"
+}
+
+fn expect_closed(connection: Str, lines: Str, last_reply: Str) {
+  reply = write_bytes(connection, "{lines}\n", 10s)
+  expect reply.bytes().utf8_lossy() == "{last_reply}\n"
+  expect reply.is_closed()
+}
+
+test "nothing is read or changed without a district's token" {
+  with_server(() => {
+    expect_closed("a", "REVISION", "ERR unauthorized")
+    expect_closed("b", "SURVEY 1\nEND", "ERR unauthorized")
+    expect_closed("c", "AUTH secret-token-of-north\nSURVEY 1\nEND", "ERR unauthorized")
+    sign_in("west", "west")
+    expect send("west", "REVISION") == "OK 0"
+  })
+}
+
+test "each district's revisions come in order, and the latest can be sent again" {
+  with_server(() => {
+    for district in ["west", "east"] { sign_in(district, district) }
+    expect send("west", "SURVEY 0\nEND") == "ERR stale 0"
+    expect send("west", "SURVEY 1\nEND\nSURVEY 2\r\nEND\r") == "OK 1\nOK 2"
+    expect send("west", "SURVEY 2\nEND") == "OK 2"
+    expect send("west", "SURVEY 1\nEND") == "ERR stale 2"
+    expect send("west", "SURVEY 4\nEND") == "ERR stale 2"
+    expect send("east", "REVISION") == "OK 0"
+  })
+}
+
+test "a bad line closes the connection, and the lines after it aren't run" {
+  with_server(() => {
+    for connection in ["a", "b", "c", "d"] { sign_in(connection, "west") }
+    expect_closed("a", "HELLO\nSURVEY 1\nEND", "ERR syntax")
+    expect_closed("b", "SURVEY 1\nHELLO\nEND", "ERR syntax")
+    expect_closed("c", "x".repeat(2_000), "ERR too-large")
+    expect send("d", "REVISION") == "OK 0"
+  })
+}
+
+test "a shutdown doesn't wait for an idle client" {
+  with_server(() => {
+    sign_in("west", "west")
+    since = checkpoint()
+    send_sigterm()
+    expect since.exit_codes() == [0]
+    expect checkpoint().at - since.at < 1000
+  })
+}
+
+test "it doesn't start if a district's name couldn't be sent in a reply" {
+  with_server(() => {
+    send_sigterm()
+    since = checkpoint()
+    start(["DISTRICT_TOKENS=far west:secret-token-of-west"])
+    expect since.exit_codes() == [2]
+  })
+}

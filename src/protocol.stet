@@ -1,0 +1,31 @@
+// Parses the lines that a district sends. README.md describes them.
+import ./rejection { Rejection }
+
+pub type Request = query(Query) | begin_survey(revision: Int)
+pub type Query = | revision
+pub type SurveyLine = | end
+
+// Parses the first line of a connection, and returns its token.
+pub fn parse_auth(line: [u8]) -> Text {
+  ["AUTH", token] = words_of(line) else fail Rejection.unauthorized
+  token
+}
+
+pub fn parse_request(line: [u8]) -> Request {
+  match words_of(line) {
+    ["SURVEY", revision] => :begin_survey(parse_number(revision))
+    ["REVISION"] => :query(:revision)
+    else => fail Rejection.syntax
+  }
+}
+
+pub fn parse_survey_line(line: [u8]) -> SurveyLine {
+  match words_of(line) {
+    ["END"] => :end
+    else => fail Rejection.syntax
+  }
+}
+
+fn words_of(line: [u8]) -> List<Str> { (line.utf8() else fail Rejection.syntax).words().list() }
+
+fn parse_number(word: Str) -> Int { word.parse_digits(10) else fail Rejection.syntax }

@@ -1,0 +1,82 @@
+// Handles one connection. A survey gets its reply only once it's on disk, and a query sees only
+// what's on disk.
+import error
+import net
+import server/auth_throttle
+import server/config
+import server/listener
+import server/rules
+import ./protocol
+import ./queries
+import ./rejection { Rejection }
+import ./revising
+import ./state { database }
+import ./surveys { Name, Survey }
+
+const max_request_size = 1_024
+
+pub const options: listener.Options = listener.Options {
+  files_per_connection: 0,
+  shutdown_timeout: 10s,
+}
+
+pub fn handle_connection(edit connection: listener.Connection, tokens: config.Tokens) {
+  // After a line that can't be understood, the ones that follow mustn't be run. They may be the
+  // rest of a survey, or of some other protocol.
+  serve(edit connection, tokens) catch Rejection(reason) { connection.send(reason.reply()) }
+}
+
+fn serve(edit connection: listener.Connection, tokens: config.Tokens) {
+  district = sign_in(edit connection, tokens)
+  connection.send("OK {district}\n")
+  loop {
+    connection.mark_idle()  // A shutdown doesn't wait for a connection that is between requests.
+    reply = match protocol.parse_request(connection.read_line(max_request_size)) {
+      :query(query) => queries.answer(database.state(), district, query)
+      :begin_survey(revision) => save(read_survey(edit connection, district, revision))
+    }
+
+    connection.send(reply)
+  }
+}
+
+fn sign_in(edit connection: listener.Connection, tokens: config.Tokens) -> Name {
+  connection.mark_idle()
+  token = protocol.parse_auth(connection.read_line(max_request_size))
+  match auth_throttle.verify_token_text(connection.socket, token, tokens) {
+    :valid(name) => Name.of(name) else panic("main checks the districts' names")
+    :invalid => fail Rejection.unauthorized
+    :try_later => fail Rejection.try_later
+  }
+}
+
+fn read_survey(edit connection: listener.Connection, district: Name, revision: Int) -> Survey {
+  match protocol.parse_survey_line(connection.read_line(max_request_size)) {
+    :end => Survey { district, revision }
+  }
+}
+
+// Returns the reply.
+fn save(survey: Survey) -> Text {
+  database.change(rules.no_caller(), (state, _) => revising.submit(edit state, survey)) catch e {
+    match e {
+      Rejection(reason) => return reason.reply()
+      error.Error(failure) => {
+        Log.line("can't save the survey from {survey.district}: {failure}")
+        reason: Rejection = if failure.had_no_effect() { :try_later } else { :unconfirmed }
+        return reason.reply()
+      }
+    }
+  }
+
+  "OK {survey.revision}\n"
+}
+
+// The listener calls this whenever a connection ends, unless handle_connection returned normally.
+pub fn send_goodbye(socket: net.Conn, reason: listener.EndReason) {
+  match reason {
+    :full => _ = Net.write(socket, Rejection.try_later.reply())
+    :too_long => _ = Net.write(socket, Rejection.too_large.reply())
+    :draining | :idle | :stopped(_) | :closed | :aborted => {}
+  }
+}
