@@ -75,3 +75,22 @@ test "it doesn't start if a district's name couldn't be sent in a reply" {
     expect since.exit_codes() == [2]
   })
 }
+
+test "a cell is in one district's ground at most, until that district gives it up" {
+  with_server(() => {
+    for district in ["west", "east"] { sign_in(district, district) }
+    expect send("west", "SURVEY 1\nGROUND 0,0 9,9\nEND") == "OK 1"
+    expect send("east", "SURVEY 1\nGROUND 9,5 19,9\nEND") == "ERR overlap 9,5"
+    expect send("east", "REVISION") == "OK 0"
+    expect send("west", "SURVEY 1\nGROUND 0,0 8,9\nEND") == "ERR stale 1"
+    expect send("west", "SURVEY 2\nGROUND 0,0 8,9\nEND") == "OK 2"
+    expect send("east", "SURVEY 1\nGROUND 9,5 19,9\nEND") == "OK 1"
+  })
+}
+
+test "a survey's ground is 50,000 rows at most" {
+  with_server(() => {
+    sign_in("west", "west")
+    expect_closed("west", "SURVEY 1\nGROUND 0,1 9,50000\nGROUND 0,0 0,0\nEND", "ERR too-large")
+  })
+}

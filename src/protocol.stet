@@ -1,9 +1,10 @@
 // Parses the lines that a district sends. README.md describes them.
+import ./grid { Cell, Coordinate, Plot }
 import ./rejection { Rejection }
 
 pub type Request = query(Query) | begin_survey(revision: Int)
 pub type Query = | revision
-pub type SurveyLine = | end
+pub type SurveyLine = ground(Plot) | end
 
 // Parses the first line of a connection, and returns its token.
 pub fn parse_auth(line: [u8]) -> Text {
@@ -21,6 +22,7 @@ pub fn parse_request(line: [u8]) -> Request {
 
 pub fn parse_survey_line(line: [u8]) -> SurveyLine {
   match words_of(line) {
+    ["GROUND", low, high] => :ground(parse_plot(low, high))
     ["END"] => :end
     else => fail Rejection.syntax
   }
@@ -29,3 +31,18 @@ pub fn parse_survey_line(line: [u8]) -> SurveyLine {
 fn words_of(line: [u8]) -> List<Str> { (line.utf8() else fail Rejection.syntax).words().list() }
 
 fn parse_number(word: Str) -> Int { word.parse_digits(10) else fail Rejection.syntax }
+
+fn parse_plot(low_corner: Str, high_corner: Str) -> Plot {
+  (low, high) = (parse_cell(low_corner), parse_cell(high_corner))
+  if low.x > high.x or low.y > high.y { fail Rejection.syntax }
+  Plot { low, high }
+}
+
+fn parse_cell(word: Str) -> Cell {
+  (x, y) = word.cut(',')
+  Cell { x: parse_coordinate(x), y: parse_coordinate(y else fail Rejection.syntax) }
+}
+
+fn parse_coordinate(word: Str) -> Coordinate {
+  Coordinate.of(word.to_int() else fail Rejection.syntax) else fail Rejection.syntax
+}

@@ -1,13 +1,15 @@
 // Why a request was rejected.
+import ./grid { Cell }
 
 pub type Rejection =
-  | syntax        // The line isn't a request, or an argument is out of range.
-  | too_large     // A line or a survey is over its limit.
-  | unauthorized  // The first line wasn't AUTH with a district's token.
-  // The survey doesn't follow this revision, which is the district's latest.
-  | stale(revision: Int)
-  | try_later    // Nothing was done, and the same request may work later.
-  | unconfirmed  // The disk failed, and the survey may or may not have been saved.
+  | syntax         // The line isn't a request, or an argument is out of range.
+  | too_large      // A line or a survey is over its limit.
+  | unauthorized   // The first line wasn't AUTH with a district's token.
+  | stale(Int)     // The survey doesn't follow the district's latest revision, which is this.
+  | overlap(Cell)  // The cell would be in two plots, of this district or of two.
+  | region_full    // The surveys together would be over the region's quota.
+  | try_later      // Nothing was done, and the same request may work later.
+  | unconfirmed    // The disk failed, and the survey may or may not have been saved.
 
 pub fn Rejection.reply(self) -> Text {
   match self {
@@ -15,6 +17,8 @@ pub fn Rejection.reply(self) -> Text {
     :too_large => "ERR too-large\n"
     :unauthorized => "ERR unauthorized\n"
     :stale(revision) => "ERR stale {revision}\n"
+    :overlap(cell) => "ERR overlap {cell.word()}\n"
+    :region_full => "ERR region-full\n"
     :try_later => "ERR try-later\n"
     :unconfirmed => "ERR unconfirmed\n"
   }

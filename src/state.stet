@@ -1,10 +1,11 @@
 // The stored map, and the rules that every change to it has to follow.
 import server/saved_state
 import server/store
-import ./surveys { Name }
+import ./grid { Plot }
+import ./surveys { Load, Name }
 
 // What's kept of a district's latest survey.
-pub data District { revision: Int }
+pub data District { revision: Int, plots: List<Plot>, load: Load }
 
 pub type State { pub districts: store.Table<Name, District> = store.Table() }
 

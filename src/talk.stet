@@ -51,8 +51,12 @@ fn sign_in(edit connection: listener.Connection, tokens: config.Tokens) -> Name 
 }
 
 fn read_survey(edit connection: listener.Connection, district: Name, revision: Int) -> Survey {
-  match protocol.parse_survey_line(connection.read_line(max_request_size)) {
-    :end => Survey { district, revision }
+  var survey = Survey(district, revision)
+  loop {
+    match protocol.parse_survey_line(connection.read_line(max_request_size)) {
+      :ground(plot) => survey.add_plot(plot)
+      :end => return survey
+    }
   }
 }
 

@@ -1,0 +1,76 @@
+// Surveyed ground, indexed so that a cell can be looked up quickly.
+import ./grid { Cell, Coordinate, Plot }
+
+// One row of a plot.
+data Strip { first: Cell, last_x: Coordinate } where first.x <= last_x
+
+fn Strip.start(self) -> Int { @first.position() }
+fn Strip.end(self) -> Int { Cell { x: @last_x, y: @first.y }.position() }
+
+spec fn Strip.holds(self, cell: Cell) -> Bool {
+  cell.y == @first.y and @first.x <= cell.x <= @last_x
+}
+
+pub type Ground { strips: List<Strip> }
+  claim every j in 0..@strips.size {
+    every i in 0..j { @strips[i].end() < @strips[j].start() }
+  }
+
+pub spec fn Ground.holds(self, cell: Cell) -> Bool {
+  any strip in @strips { strip.holds(cell) }
+}
+
+// Two plots both hold this cell.
+pub data Overlap { cell: Cell }
+
+pub fn Ground.of(plots: [Plot]) -> Ground fails Overlap {
+  claim if succeeds {
+    every cell: Cell {
+      result.holds(cell) == any plot in plots { plot.holds(cell) }
+    }
+  }
+
+  var strips = strips_of(plots)
+  strips.sort_by_int(strip => strip.start())
+  for at in 1..strips.size {
+    invariant every j in 0..min(at, strips.size) {
+      every i in 0..j { strips[i].end() < strips[j].start() }
+    }
+
+    if strips[at].start() <= strips[at - 1].end() { fail Overlap { cell: strips[at].first } }
+  }
+
+  Ground { strips }
+}
+
+fn strips_of(plots: [Plot]) -> List<Strip> {
+  claim every cell: Cell {
+    (any strip in result { strip.holds(cell) }) == any plot in plots { plot.holds(cell) }
+  }
+
+  var strips = List<Strip>()
+  for at, plot in plots {
+    invariant every cell: Cell {
+      (any strip in strips { strip.holds(cell) }) == any done in plots[..at] { done.holds(cell) }
+    }
+
+    for y in plot.low.y..plot.high.y + 1 {
+      invariant every cell: Cell {
+        (any strip in strips { strip.holds(cell) })
+          == ((any done in plots[..at] { done.holds(cell) }) or (plot.holds(cell) and cell.y < y))
+      }
+
+      strips.push(Strip { first: Cell { x: plot.low.x, y }, last_x: plot.high.x })
+    }
+  }
+
+  strips
+}
+
+pub fn Ground.has(self, cell: Cell) -> Bool {
+  claim result == @holds(cell)
+
+  position = cell.position()
+  at = @strips.partition_point(strip => strip.end() < position)
+  at < @strips.size and @strips[at].start() <= position
+}

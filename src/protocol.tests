@@ -1,0 +1,20 @@
+test "a malformed survey line is refused" {
+  line = each(
+    "",
+    "END now",
+    "GROUND 0,0",
+    "GROUND 0 0 1 1",
+    "GROUND 0,0 1,1,1",
+    "GROUND 0,0 1,",
+    "GROUND 1,0 0,1",
+    "GROUND 0,1 1,0",
+    "GROUND 0,0 1000000001,0",
+    "GROUND 0,-1000000001 0,0",
+  )
+  expect parse_survey_line(line) fails :syntax
+}
+
+test "a malformed request is refused" {
+  line = each("", "END", "revision", "SURVEY", "SURVEY -1", "SURVEY 9223372036854775808")
+  expect parse_request(line) fails :syntax
+}
