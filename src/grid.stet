@@ -15,6 +15,31 @@ pub fn Cell.word(self) -> Text { "{@x},{@y}" }
 // Numbers the cells row by row.
 pub fn Cell.position(self) -> Int { @y * row_stride + @x }
 
+// Two cells touch if they share a side or a corner.
+pub spec fn Cell.is_beside(self, other: Cell) -> Bool {
+  -1 <= @x - other.x <= 1 and -1 <= @y - other.y <= 1
+}
+
+// Returns this cell and those around it. Where one would be off the grid, the nearest cell on the
+// grid is repeated in its place.
+pub fn Cell.surroundings(self) -> [Cell; 9] {
+  claim every other: Cell { result.has(other) == @is_beside(other) }
+
+  (left, right) = (max(@x - 1, -max_coordinate), min(@x + 1, max_coordinate))
+  (below, above) = (max(@y - 1, -max_coordinate), min(@y + 1, max_coordinate))
+  [
+    Cell { x: left, y: below },
+    Cell { x: @x, y: below },
+    Cell { x: right, y: below },
+    Cell { x: left, y: @y },
+    self,
+    Cell { x: right, y: @y },
+    Cell { x: left, y: above },
+    Cell { x: @x, y: above },
+    Cell { x: right, y: above },
+  ]
+}
+
 // A rectangle of cells, which includes all four of its edges.
 pub data Plot { low: Cell, high: Cell } where low.x <= high.x and low.y <= high.y
 

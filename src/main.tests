@@ -94,3 +94,23 @@ test "a survey's ground is 50,000 rows at most" {
     expect_closed("west", "SURVEY 1\nGROUND 0,1 9,50000\nGROUND 0,0 0,0\nEND", "ERR too-large")
   })
 }
+
+test "a survey that contradicts itself is rejected whole" {
+  with_server(() => {
+    sign_in("west", "west")
+    head = "SURVEY 1\nGROUND 0,0 9,9"
+    expect send("west", "{head}\nPATCH a 5\nPATCH b 5\nPATCH a 6\nEND") == "ERR duplicate a"
+    expect send("west", "{head}\nPATCH a 5 9,9 10,9\nEND") == "ERR outside 10,9"
+    expect send("west", "{head}\nPATCH a 5 9,9\nPATCH b 5 9,9\nEND") == "ERR shared-cell 9,9"
+    expect send("west", "REVISION") == "OK 0"
+  })
+}
+
+test "a revision can only be sent again with the same patches" {
+  with_server(() => {
+    sign_in("west", "west")
+    survey = "SURVEY 1\nGROUND 0,0 9,9\nPATCH b 5 9,9\nPATCH a 5\nEND"
+    for _ in 0..2 { expect send("west", survey) == "OK 1" }
+    expect send("west", survey.replace("a 5", "a 6")) == "ERR stale 1"
+  })
+}

@@ -1,10 +1,11 @@
 // Parses the lines that a district sends. README.md describes them.
 import ./grid { Cell, Coordinate, Plot }
 import ./rejection { Rejection }
+import ./surveys { Area, Name }
 
 pub type Request = query(Query) | begin_survey(revision: Int)
 pub type Query = | revision
-pub type SurveyLine = ground(Plot) | end
+pub type SurveyLine = ground(Plot) | patch(name: Name, area: Area, cells: List<Cell>) | end
 
 // Parses the first line of a connection, and returns its token.
 pub fn parse_auth(line: [u8]) -> Text {
@@ -21,8 +22,11 @@ pub fn parse_request(line: [u8]) -> Request {
 }
 
 pub fn parse_survey_line(line: [u8]) -> SurveyLine {
-  match words_of(line) {
+  words = words_of(line)
+  match words {
     ["GROUND", low, high] => :ground(parse_plot(low, high))
+    ["PATCH", name, area, ..] =>
+      :patch(parse_name(name), parse_area(area), words[3..].map(parse_cell))
     ["END"] => :end
     else => fail Rejection.syntax
   }
@@ -31,6 +35,10 @@ pub fn parse_survey_line(line: [u8]) -> SurveyLine {
 fn words_of(line: [u8]) -> List<Str> { (line.utf8() else fail Rejection.syntax).words().list() }
 
 fn parse_number(word: Str) -> Int { word.parse_digits(10) else fail Rejection.syntax }
+
+fn parse_name(word: Str) -> Name { Name.of(word) else fail Rejection.syntax }
+
+fn parse_area(word: Str) -> Area { Area.of(parse_number(word)) else fail Rejection.syntax }
 
 fn parse_plot(low_corner: Str, high_corner: Str) -> Plot {
   (low, high) = (parse_cell(low_corner), parse_cell(high_corner))

@@ -10,6 +10,13 @@ test "a malformed survey line is refused" {
     "GROUND 0,1 1,0",
     "GROUND 0,0 1000000001,0",
     "GROUND 0,-1000000001 0,0",
+    "PATCH ditch",
+    "PATCH ditch 0",
+    "PATCH ditch 1.5",
+    "PATCH ditch 1000000000001",
+    "PATCH ditch 1 0,0 7",
+    "PATCH the/ditch 1",
+    "PATCH fossé 1",
   )
   expect parse_survey_line(line) fails :syntax
 }

@@ -1,15 +1,19 @@
 // Why a request was rejected.
 import ./grid { Cell }
+import ./surveys { Name }
 
 pub type Rejection =
-  | syntax         // The line isn't a request, or an argument is out of range.
-  | too_large      // A line or a survey is over its limit.
-  | unauthorized   // The first line wasn't AUTH with a district's token.
-  | stale(Int)     // The survey doesn't follow the district's latest revision, which is this.
-  | overlap(Cell)  // The cell would be in two plots, of this district or of two.
-  | region_full    // The surveys together would be over the region's quota.
-  | try_later      // Nothing was done, and the same request may work later.
-  | unconfirmed    // The disk failed, and the survey may or may not have been saved.
+  | syntax             // The line isn't a request, or an argument is out of range.
+  | too_large          // A line or a survey is over its limit.
+  | unauthorized       // The first line wasn't AUTH with a district's token.
+  | stale(Int)         // The survey doesn't follow the district's latest revision, which is this.
+  | overlap(Cell)      // The cell would be in two plots, of this district or of two.
+  | duplicate(Name)    // Two of the survey's patches have this name.
+  | outside(Cell)      // A patch lists this cell, which isn't in the survey's ground.
+  | shared_cell(Cell)  // Two patches list this cell.
+  | region_full        // The surveys together would be over the region's quota.
+  | try_later          // Nothing was done, and the same request may work later.
+  | unconfirmed        // The disk failed, and the survey may or may not have been saved.
 
 pub fn Rejection.reply(self) -> Text {
   match self {
@@ -18,6 +22,9 @@ pub fn Rejection.reply(self) -> Text {
     :unauthorized => "ERR unauthorized\n"
     :stale(revision) => "ERR stale {revision}\n"
     :overlap(cell) => "ERR overlap {cell.word()}\n"
+    :duplicate(name) => "ERR duplicate {name}\n"
+    :outside(cell) => "ERR outside {cell.word()}\n"
+    :shared_cell(cell) => "ERR shared-cell {cell.word()}\n"
     :region_full => "ERR region-full\n"
     :try_later => "ERR try-later\n"
     :unconfirmed => "ERR unconfirmed\n"

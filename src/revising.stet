@@ -2,19 +2,39 @@
 import ./grid { Plot }
 import ./ground { Ground }
 import ./rejection { Rejection }
-import ./state { District, State }
-import ./surveys { Load, region_quota, Survey }
+import ./state { District, Part, patch_of, State }
+import ./surveys { Load, Patch, region_quota, Survey }
+import ./touching
 
 // If this fails, the state is left half changed, and has to be discarded. The store does that.
 pub fn submit(edit state: State, survey: Survey) {
+  patches = survey.patches.sorted_by(patch => patch.name[..])
+
   // A district that got no reply sends its survey again.
-  if is_saved(state, survey) { return }
+  if is_saved(state, survey, patches) { return }
 
   latest = state.revision(survey.district)
   if survey.revision != latest + 1 { fail Rejection.stale(latest) }
 
+  check_patches(patches, ground_of(survey.plots))
   state.districts.put(survey.district, district_of(survey))
   _ = region_ground(state.districts.all().values())
+  _ = touching.neighbors_of(patches) catch e { fail Rejection.shared_cell(e.cell) }
+
+  for key in state.parts.all().under(survey.district).keys() { state.parts.remove(key) }
+  for patch in patches {
+    state.parts.insert((patch.district, patch.name), Part { area: patch.area, cells: patch.cells })
+  }
+}
+
+// The patches are sorted by name.
+fn check_patches(patches: [Patch], own_ground: Ground) {
+  for at, patch in patches {
+    if at > 0 and patches[at - 1].name == patch.name { fail Rejection.duplicate(patch.name) }
+    for cell in patch.cells {
+      if not own_ground.has(cell) { fail Rejection.outside(cell) }
+    }
+  }
 }
 
 fn district_of(survey: Survey) -> District {
@@ -33,6 +53,8 @@ fn ground_of(plots: [Plot]) -> Ground {
   Ground.of(plots) catch e { fail Rejection.overlap(e.cell) }
 }
 
-fn is_saved(state: State, survey: Survey) -> Bool {
+fn is_saved(state: State, survey: Survey, patches: [Patch]) -> Bool {
   state.districts.get(survey.district) == district_of(survey)
+    and state.parts.all().under(survey.district).map(row => patch_of(row.key(), row.value()))
+      == patches
 }

@@ -1,13 +1,21 @@
 // The stored map, and the rules that every change to it has to follow.
 import server/saved_state
 import server/store
-import ./grid { Plot }
-import ./surveys { Load, Name }
+import ./grid { Cell, Plot }
+import ./surveys { Area, Load, Name, Patch }
 
 // What's kept of a district's latest survey.
 pub data District { revision: Int, plots: List<Plot>, load: Load }
 
-pub type State { pub districts: store.Table<Name, District> = store.Table() }
+// A patch is known by its district, and the name that the district gave it.
+pub type PatchKey = (Name, Name)
+
+pub data Part { area: Area, cells: List<Cell> }
+
+pub type State {
+  pub districts: store.Table<Name, District> = store.Table(),
+  pub parts: store.Table<PatchKey, Part> = store.Table(),
+}
 
 pub State is store.Tables
 
@@ -26,3 +34,7 @@ pub State is saved_state.Stored {
 
 // The revision of a district's latest survey, or 0 if it hasn't sent one.
 pub fn State.revision(self, district: Name) -> Int { @districts.get(district)?.revision else 0 }
+
+pub fn patch_of(key: PatchKey, part: Part) -> Patch {
+  Patch { district: key.0, name: key.1, area: part.area, cells: part.cells }
+}

@@ -1,5 +1,5 @@
 // What a district sends, and how large it may be.
-import ./grid { Plot }
+import ./grid { Cell, Plot }
 import ./rejection { Rejection }
 
 // The name of a district or a patch.
@@ -10,23 +10,34 @@ fn is_name(text: Str) -> Bool {
     and text.bytes.all(c => c.is_letter() or c.is_digit() or c is '-' | '_' | '.')
 }
 
-// How much room some surveys take. A plot takes one row for each cell of its height.
-pub data Load { rows: Int = 0 }
+// In square meters. The limit is a million square kilometers.
+pub type Area = Int where 1 <= it <= 1_000_000_000_000
 
-const survey_quota: Load = Load { rows: 50_000 }
+// `cells` are where the patch touches the edge of its district's ground, if it does.
+pub data Patch { district: Name, name: Name, area: Area, cells: List<Cell> }
+
+// How much room some surveys take. A plot takes one row for each cell of its height.
+pub data Load { rows: Int = 0, patches: Int = 0, cells: Int = 0 }
+
+const survey_quota: Load = Load { rows: 50_000, patches: 10_000, cells: 50_000 }
 
 // Each survey has the whole region stitched again, so this bounds how long one can take.
-pub const region_quota: Load = Load { rows: 1_000_000 }
+pub const region_quota: Load = Load { rows: 1_000_000, patches: 200_000, cells: 1_000_000 }
 
-pub fn Load.plus(self, other: Load) -> Load { Load { rows: @rows + other.rows } }
+pub fn Load.plus(self, other: Load) -> Load {
+  Load { rows: @rows + other.rows, patches: @patches + other.patches, cells: @cells + other.cells }
+}
 
-pub fn Load.fits(self, quota: Load) -> Bool { @rows <= quota.rows }
+pub fn Load.fits(self, quota: Load) -> Bool {
+  @rows <= quota.rows and @patches <= quota.patches and @cells <= quota.cells
+}
 
 // A district's whole map, which replaces the one that it sent before.
 pub type Survey {
   pub readonly district: Name,
   pub readonly revision: Int,
   pub readonly plots: List<Plot> = [],
+  pub readonly patches: List<Patch> = [],
   pub readonly load: Load = Load {},
 }
 
@@ -35,6 +46,11 @@ pub fn Survey.new(district: Name, revision: Int) -> Survey { Survey { district, 
 pub fn Survey.add_plot(edit self, plot: Plot) {
   @reserve(Load { rows: plot.rows() })
   @plots.push(plot)
+}
+
+pub fn Survey.add_patch(edit self, name: Name, area: Area, take cells: List<Cell>) {
+  @reserve(Load { patches: 1, cells: cells.size })
+  @patches.push(Patch { district: @district, name, area, cells })
 }
 
 fn Survey.reserve(edit self, more: Load) {

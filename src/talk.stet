@@ -14,6 +14,7 @@ import ./state { database }
 import ./surveys { Name, Survey }
 
 const max_request_size = 1_024
+const max_survey_line_size = 2 << 20  // One patch may have all of a survey's cells.
 
 pub const options: listener.Options = listener.Options {
   files_per_connection: 0,
@@ -53,8 +54,9 @@ fn sign_in(edit connection: listener.Connection, tokens: config.Tokens) -> Name 
 fn read_survey(edit connection: listener.Connection, district: Name, revision: Int) -> Survey {
   var survey = Survey(district, revision)
   loop {
-    match protocol.parse_survey_line(connection.read_line(max_request_size)) {
+    match protocol.parse_survey_line(connection.read_line(max_survey_line_size)) {
       :ground(plot) => survey.add_plot(plot)
+      :patch(name, area, cells) => survey.add_patch(name, area, cells)
       :end => return survey
     }
   }
