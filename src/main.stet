@@ -8,6 +8,7 @@ import tasks
 import server/config
 import server/listener
 import server/saved_state
+import server/saved_state_disk
 import ./state { database }
 import ./surveys { Name }
 import ./talk
@@ -28,7 +29,7 @@ fn main() {
   }
 
   data: Path = options.data?.path() else "data"
-  with saved_state.Store = database.open_in(data, saved_state.Options {}) {
+  with saved_state.Store = saved_state_disk.open_in(database, data) {
     database.upkeep().run(() => listen(options.listen, tokens))
   }
 }

@@ -114,3 +114,51 @@ test "a revision can only be sent again with the same patches" {
     expect send("west", survey.replace("a 5", "a 6")) == "ERR stale 1"
   })
 }
+
+// West's ground ends at x = 9, and east's begins at x = 10.
+fn survey_text(district: Str, revision: Int, patches: [Str]) -> Text {
+  ground = if district == "west" { "0,0 9,9" } else { "10,0 19,9" }
+  "SURVEY {revision}\nGROUND {ground}\n{patches.map(patch => "PATCH {patch}\n").join("")}END"
+}
+
+fn file_survey(district: Str, revision: Int, patches: [Str]) {
+  expect send(district, survey_text(district, revision, patches)) == "OK {revision}"
+}
+
+test "an infestation is open until the other side is surveyed, and again if that's withdrawn" {
+  with_server(() => {
+    for district in ["west", "east"] { sign_in(district, district) }
+    file_survey("west", 1, ["ditch 30 9,5"])
+    expect send("east", "FIND west ditch") == "OK 1 open area=30 lead=west parents=-"
+    file_survey("east", 1, ["bank 45 10,6"])
+    expect send("west", "FIND east bank") == "OK 1 contained area=75 lead=east parents=-"
+    expect send("east", "SURVEY 2\nEND") == "OK 2"
+    expect send("west", "SHOW 1") == "OK 1 open area=30 lead=west parents=-"
+    for query in ["FIND east bank", "SHOW 0", "SHOW 2"] {
+      expect send("west", query) == "ERR unknown"
+    }
+  })
+}
+
+// 1 and 2 merge into 3, which splits into 4 and 5.
+fn merge_and_split() {
+  for district in ["west", "east"] { sign_in(district, district) }
+  file_survey("west", 1, ["ditch 30 9,2", "verge 20 9,7"])
+  file_survey("east", 1, ["bank 45 10,2 10,7"])
+  expect send("west", "FIND west verge") == "OK 3 contained area=95 lead=west parents=1,2"
+  file_survey("east", 2, ["low-bank 5 10,2", "high-bank 25 10,7"])
+}
+
+test "a merge or a split ends an identity, and so does clearing" {
+  with_server(() => {
+    merge_and_split()
+    expect send("west", "SHOW 3") == "OK 3 ended parents=1,2 children=4,5"
+    expect send("west", "FIND west ditch") == "OK 4 contained area=35 lead=west parents=3"
+    expect send("west", "FIND west verge") == "OK 5 contained area=45 lead=east parents=3"
+
+    file_survey("west", 2, ["ditch 30 9,2"])
+    expect send("west", "SHOW 5") == "OK 5 contained area=25 lead=east parents=3"
+    file_survey("east", 3, [])
+    expect send("west", "SHOW 5") == "OK 5 ended parents=3 children=-"
+  })
+}

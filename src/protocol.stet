@@ -1,10 +1,11 @@
 // Parses the lines that a district sends. README.md describes them.
 import ./grid { Cell, Coordinate, Plot }
+import ./lineage { Id }
 import ./rejection { Rejection }
 import ./surveys { Area, Name }
 
 pub type Request = query(Query) | begin_survey(revision: Int)
-pub type Query = | revision
+pub type Query = revision | find(district: Name, patch: Name) | show(Id)
 pub type SurveyLine = ground(Plot) | patch(name: Name, area: Area, cells: List<Cell>) | end
 
 // Parses the first line of a connection, and returns its token.
@@ -17,6 +18,8 @@ pub fn parse_request(line: [u8]) -> Request {
   match words_of(line) {
     ["SURVEY", revision] => :begin_survey(parse_number(revision))
     ["REVISION"] => :query(:revision)
+    ["FIND", district, patch] => :query(:find(parse_name(district), parse_name(patch)))
+    ["SHOW", id] => :query(:show(parse_number(id)))
     else => fail Rejection.syntax
   }
 }

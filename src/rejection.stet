@@ -12,6 +12,7 @@ pub type Rejection =
   | outside(Cell)      // A patch lists this cell, which isn't in the survey's ground.
   | shared_cell(Cell)  // Two patches list this cell.
   | region_full        // The surveys together would be over the region's quota.
+  | unknown            // There's no such patch or infestation.
   | try_later          // Nothing was done, and the same request may work later.
   | unconfirmed        // The disk failed, and the survey may or may not have been saved.
 
@@ -26,6 +27,7 @@ pub fn Rejection.reply(self) -> Text {
     :outside(cell) => "ERR outside {cell.word()}\n"
     :shared_cell(cell) => "ERR shared-cell {cell.word()}\n"
     :region_full => "ERR region-full\n"
+    :unknown => "ERR unknown\n"
     :try_later => "ERR try-later\n"
     :unconfirmed => "ERR unconfirmed\n"
   }

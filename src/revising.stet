@@ -2,9 +2,9 @@
 import ./grid { Plot }
 import ./ground { Ground }
 import ./rejection { Rejection }
-import ./state { District, Part, patch_of, State }
+import ./restitching
+import ./state { District, patch_of, State }
 import ./surveys { Load, Patch, region_quota, Survey }
-import ./touching
 
 // If this fails, the state is left half changed, and has to be discarded. The store does that.
 pub fn submit(edit state: State, survey: Survey) {
@@ -18,13 +18,8 @@ pub fn submit(edit state: State, survey: Survey) {
 
   check_patches(patches, ground_of(survey.plots))
   state.districts.put(survey.district, district_of(survey))
-  _ = region_ground(state.districts.all().values())
-  _ = touching.neighbors_of(patches) catch e { fail Rejection.shared_cell(e.cell) }
-
-  for key in state.parts.all().under(survey.district).keys() { state.parts.remove(key) }
-  for patch in patches {
-    state.parts.insert((patch.district, patch.name), Part { area: patch.area, cells: patch.cells })
-  }
+  surveyed = region_ground(state.districts.all().values())
+  restitching.restitch(edit state, survey.district, patches, surveyed)
 }
 
 // The patches are sorted by name.

@@ -2,6 +2,8 @@
 import server/saved_state
 import server/store
 import ./grid { Cell, Plot }
+import ./lineage { Id }
+import ./stitching { Summary }
 import ./surveys { Area, Load, Name, Patch }
 
 // What's kept of a district's latest survey.
@@ -10,11 +12,20 @@ pub data District { revision: Int, plots: List<Plot>, load: Load }
 // A patch is known by its district, and the name that the district gave it.
 pub type PatchKey = (Name, Name)
 
-pub data Part { area: Area, cells: List<Cell> }
+pub data Part { area: Area, cells: List<Cell>, infestation: Id }
+
+// An infestation's parents are those that merged or split to make it.
+pub data Live { summary: Summary, parents: List<Id> }
+
+// An infestation that merged or split into its children. If it has none, its patches are gone.
+pub data Ended { parents: List<Id>, children: List<Id> }
 
 pub type State {
   pub districts: store.Table<Name, District> = store.Table(),
   pub parts: store.Table<PatchKey, Part> = store.Table(),
+  pub live: store.Table<Id, Live> = store.Table(),
+  pub ended: store.Table<Id, Ended, store.OnDisk> = store.Table(),
+  pub last_id: Id = 0,
 }
 
 pub State is store.Tables
@@ -29,11 +40,35 @@ pub State is saved_state.Stored {
       (name, _, _) => after.revision(name) == before.revision(name) + 1,
     )
     tx.guard_rule("a survey is only replaced by the next revision", in_order)
+
+    areas_add_up = after.parts.totals_match(
+      before.parts,
+      key: part => part.infestation,
+      amount: part => part.area,
+      totals: after.live,
+      totals_before: before.live,
+      total: live => live.summary.area,
+    )
+    tx.guard_rule("an infestation's area is the sum of its parts", areas_add_up)
+
+    keeps_ancestry = after.live.all_changes(before.live, (id, was, now) => {
+      earlier = was else return before.last_id < id <= after.last_id
+      (now?.parents else after.ended.get(id)?.parents) == earlier.parents
+    })
+
+    tx.guard_rule("an identity is given out once, and keeps its parents", keeps_ancestry)
+
+    history_is_fixed = after.ended.all_old_rows(before.ended, _ => false)
+    tx.guard_rule("an infestation that has ended never changes", history_is_fixed)
   }
 }
 
 // The revision of a district's latest survey, or 0 if it hasn't sent one.
 pub fn State.revision(self, district: Name) -> Int { @districts.get(district)?.revision else 0 }
+
+pub fn State.parents(self, id: Id) -> List<Id> {
+  @live.get(id)?.parents else @ended.get(id)?.parents else panic("no such identity was given out")
+}
 
 pub fn patch_of(key: PatchKey, part: Part) -> Patch {
   Patch { district: key.0, name: key.1, area: part.area, cells: part.cells }

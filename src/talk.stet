@@ -6,7 +6,8 @@ import server/auth_throttle
 import server/config
 import server/listener
 import server/rules
-import ./protocol
+import server/store
+import ./protocol { Query }
 import ./queries
 import ./rejection { Rejection }
 import ./revising
@@ -33,7 +34,7 @@ fn serve(edit connection: listener.Connection, tokens: config.Tokens) {
   loop {
     connection.mark_idle()  // A shutdown doesn't wait for a connection that is between requests.
     reply = match protocol.parse_request(connection.read_line(max_request_size)) {
-      :query(query) => queries.answer(database.state(), district, query)
+      :query(query) => answer(district, query)
       :begin_survey(revision) => save(read_survey(edit connection, district, revision))
     }
 
@@ -48,6 +49,19 @@ fn sign_in(edit connection: listener.Connection, tokens: config.Tokens) -> Name 
     :valid(name) => Name.of(name) else panic("main checks the districts' names")
     :invalid => fail Rejection.unauthorized
     :try_later => fail Rejection.try_later
+  }
+}
+
+// Returns the reply.
+fn answer(district: Name, query: Query) -> Text {
+  store.read_state(database.state(), state => queries.answer(state, district, query)) catch e {
+    match e {
+      Rejection(reason) => reason.reply()
+      error.Error(failure) => {
+        Log.line("can't read the map: {failure}")
+        Rejection.try_later.reply()
+      }
+    }
   }
 }
 

@@ -1,0 +1,89 @@
+// Stitches the region again with one district's patches replaced, and saves what's different.
+import ./ground { Ground }
+import ./lineage { Id, Origins }
+import ./rejection { Rejection }
+import ./state { Ended, Live, Part, patch_of, State }
+import ./stitching { Stitched, Summary }
+import ./surveys { Name, Patch }
+
+// Every patch in the region, and for each, the infestations that it continues.
+data Region { patches: List<Patch> = [], origins: List<List<Id>> = [] }
+
+pub fn restitch(edit state: State, district: Name, revised: [Patch], surveyed: Ground) {
+  region = revised_region(state, district, revised)
+  stitched = stitching.stitch(region.patches, surveyed) catch e {
+    fail Rejection.shared_cell(e.cell)
+  }
+
+  sources = sources_of(stitched, region.origins)
+  ids = lineage.identify(sources, state.last_id)
+
+  remove_other_parts(edit state, district, revised)
+  for at, patch in region.patches { save_part(edit state, patch, ids[stitched.labels[at]]) }
+
+  end_other_infestations(edit state, ids, sources)
+  for at, summary in stitched.summaries { save_live(edit state, ids[at], summary, sources[at]) }
+}
+
+fn revised_region(state: State, district: Name, revised: [Patch]) -> Region {
+  var region = Region {}, replaced = Origins()
+  for row in state.parts.all() {
+    (key, part) = (row.key(), row.value())
+    if key.0 == district {
+      replaced.add(key.1, part.cells, part.infestation)
+    } else {
+      region.patches.push(patch_of(key, part))
+      region.origins.push([part.infestation])
+    }
+  }
+
+  for patch in revised {
+    region.patches.push(patch)
+    region.origins.push(replaced.of_patch(patch))
+  }
+
+  region
+}
+
+// Returns the earlier infestations that each stitched one continues, in order.
+fn sources_of(stitched: Stitched, origins: [List<Id>]) -> List<List<Id>> {
+  var sources = List.filled(stitched.summaries.size, List<Id>())
+  for at, label in stitched.labels { sources[label].extend(origins[at]) }
+  for edit ids in sources {
+    ids.sort()
+    ids.dedup()
+  }
+
+  sources
+}
+
+fn remove_other_parts(edit state: State, district: Name, kept: [Patch]) {
+  names = Set.of(kept.map(patch => copy patch.name))
+  for key in state.parts.all().under(district).keys() {
+    if not names.has(key.1) { state.parts.remove(key) }
+  }
+}
+
+fn save_part(edit state: State, patch: Patch, infestation: Id) {
+  key = (patch.district, patch.name)
+  part = Part { area: patch.area, cells: patch.cells, infestation }
+  if state.parts.get(key) != part { state.parts.put(key, part) }
+}
+
+fn end_other_infestations(edit state: State, ids: [Id], sources: [List<Id>]) {
+  kept = Set.of(ids)
+  heirs = lineage.heirs_of(sources)
+  for id in state.live.all().keys() {
+    if kept.has(id) { continue }
+    children = if heirs.get(id) is some(indexes) { indexes.map(at => ids[at]) } else { [] }
+    state.ended.insert(id, Ended { parents: state.parents(id), children })
+    state.live.remove(id)
+  }
+}
+
+fn save_live(edit state: State, id: Id, summary: Summary, sources: [Id]) {
+  earlier = state.live.get(id)
+  if earlier?.summary == summary { return }
+  state.live.put(id, Live { summary, parents: earlier?.parents else sources })
+  state.last_id = max(state.last_id, id)
+}
