@@ -162,3 +162,34 @@ test "a merge or a split ends an identity, and so does clearing" {
     expect send("west", "SHOW 5") == "OK 5 ended parents=3 children=-"
   })
 }
+
+test "the changes bring a caller up to date, with parents before their children" {
+  with_server(() => {
+    merge_and_split()
+    expect send("west", "CHANGES 0") == """
+      CHANGE 3 1 ended parents=- children=3
+      CHANGE 4 2 ended parents=- children=3
+      CHANGE 6 3 ended parents=1,2 children=4,5
+      CHANGE 7 4 contained area=35 lead=west parents=3
+      CHANGE 8 5 contained area=45 lead=east parents=3
+      OK 8
+      """
+
+    file_survey("west", 2, ["verge 20 9,7", "ditch 30 9,2"])
+    expect send("west", "CHANGES 8") == "OK 8"
+    expect send("west", "CHANGES 9") == "ERR unknown"
+  })
+}
+
+test "a caller who is behind isn't told that an open infestation was contained" {
+  with_server(() => {
+    for district in ["west", "east"] { sign_in(district, district) }
+    file_survey("east", 1, [])
+    file_survey("west", 1, ["ditch 30 9,5"])
+    expect send("west", "CHANGES 0") == "CHANGE 1 1 contained area=30 lead=west parents=-\nOK 1"
+    expect send("east", "SURVEY 2\nEND") == "OK 2"
+    for after in 0..=1 {
+      expect send("west", "CHANGES {after}") == "CHANGE 2 1 open area=30 lead=west parents=-\nOK 2"
+    }
+  })
+}

@@ -5,16 +5,36 @@ import ./rejection { Rejection }
 import ./state { State }
 import ./surveys { Name }
 
-// Returns the reply.
-pub fn answer(state: State, caller: Name, query: Query) -> Text {
+// A long reply is made and sent in pieces of about this many bytes.
+const piece_size = 64 << 10
+
+// Some lines of a reply, and the query whose reply is the rest of it.
+pub data Piece { lines: Text, rest: Query? = none }
+
+pub fn answer(state: State, caller: Name, query: Query) -> Piece {
   match query {
-    :revision => "OK {state.revision(caller)}\n"
+    :revision => Piece { lines: "OK {state.revision(caller)}\n" }
     :find(district, patch) => {
       part = state.parts.get((district, patch)) else fail Rejection.unknown
-      "OK {describe(state, part.infestation)}\n"
+      show(state, part.infestation)
     }
-    :show(id) => "OK {describe(state, id)}\n"
+    :show(id) => show(state, id)
+    :changes(after) => list_changes(state, after)
   }
+}
+
+fn show(state: State, id: Id) -> Piece { Piece { lines: "OK {describe(state, id)}\n" } }
+
+fn list_changes(state: State, after: Int) -> Piece {
+  if after > state.last_change { fail Rejection.unknown }
+
+  var lines = ""
+  for row in state.changes.all().after(after) {
+    lines.add("CHANGE {row.key()} {describe(state, row.value())}\n")
+    if lines.size >= piece_size { return Piece { lines, rest: :changes(row.key()) } }
+  }
+
+  Piece { lines: "{lines}OK {state.last_change}\n" }
 }
 
 fn describe(state: State, id: Id) -> Text {

@@ -12,7 +12,7 @@ pub type Rejection =
   | outside(Cell)      // A patch lists this cell, which isn't in the survey's ground.
   | shared_cell(Cell)  // Two patches list this cell.
   | region_full        // The surveys together would be over the region's quota.
-  | unknown            // There's no such patch or infestation.
+  | unknown            // There's no such patch, infestation or change.
   | try_later          // Nothing was done, and the same request may work later.
   | unconfirmed        // The disk failed, and the survey may or may not have been saved.
 

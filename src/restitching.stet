@@ -21,6 +21,7 @@ pub fn restitch(edit state: State, district: Name, revised: [Patch], surveyed: G
   remove_other_parts(edit state, district, revised)
   for at, patch in region.patches { save_part(edit state, patch, ids[stitched.labels[at]]) }
 
+  // Endings come first, so that callers hear of a parent before its children.
   end_other_infestations(edit state, ids, sources)
   for at, summary in stitched.summaries { save_live(edit state, ids[at], summary, sources[at]) }
 }
@@ -73,17 +74,27 @@ fn save_part(edit state: State, patch: Patch, infestation: Id) {
 fn end_other_infestations(edit state: State, ids: [Id], sources: [List<Id>]) {
   kept = Set.of(ids)
   heirs = lineage.heirs_of(sources)
-  for id in state.live.all().keys() {
+  for (id, live) in state.live.all().to_list() {
     if kept.has(id) { continue }
     children = if heirs.get(id) is some(indexes) { indexes.map(at => ids[at]) } else { [] }
-    state.ended.insert(id, Ended { parents: state.parents(id), children })
+    state.ended.insert(id, Ended { parents: live.parents, children })
     state.live.remove(id)
+    _ = announce(edit state, id, live.change)
   }
 }
 
 fn save_live(edit state: State, id: Id, summary: Summary, sources: [Id]) {
   earlier = state.live.get(id)
   if earlier?.summary == summary { return }
-  state.live.put(id, Live { summary, parents: earlier?.parents else sources })
+  change = announce(edit state, id, earlier?.change)
+  state.live.put(id, Live { summary, parents: earlier?.parents else sources, change })
   state.last_id = max(state.last_id, id)
+}
+
+// Moves an infestation to the end of the changes, and returns its number there.
+fn announce(edit state: State, id: Id, previous: Int?) -> Int {
+  if previous is some(change) { state.changes.remove(change) }
+  state.last_change += 1
+  state.changes.insert(state.last_change, id)
+  state.last_change
 }

@@ -14,8 +14,9 @@ pub type PatchKey = (Name, Name)
 
 pub data Part { area: Area, cells: List<Cell>, infestation: Id }
 
-// An infestation's parents are those that merged or split to make it.
-pub data Live { summary: Summary, parents: List<Id> }
+// An infestation's parents are those that merged or split to make it. `change` is the number of its
+// latest change.
+pub data Live { summary: Summary, parents: List<Id>, change: Int }
 
 // An infestation that merged or split into its children. If it has none, its patches are gone.
 pub data Ended { parents: List<Id>, children: List<Id> }
@@ -25,7 +26,13 @@ pub type State {
   pub parts: store.Table<PatchKey, Part> = store.Table(),
   pub live: store.Table<Id, Live> = store.Table(),
   pub ended: store.Table<Id, Ended, store.OnDisk> = store.Table(),
+
+  // Each infestation, under the number of its latest change. Its earlier changes aren't kept, so
+  // nobody who is catching up hears that it's contained after that has stopped being true.
+  pub changes: store.Table<Int, Id, store.OnDisk> = store.Table(),
+
   pub last_id: Id = 0,
+  pub last_change: Int = 0,
 }
 
 pub State is store.Tables
@@ -60,15 +67,18 @@ pub State is saved_state.Stored {
 
     history_is_fixed = after.ended.all_old_rows(before.ended, _ => false)
     tx.guard_rule("an infestation that has ended never changes", history_is_fixed)
+
+    is_announced = after.live.all_changes(before.live, (id, _, now) => {
+      live = now else return true
+      live.change > before.last_change and after.changes.get(live.change) == id
+    })
+
+    tx.guard_rule("a live infestation that changes is announced", is_announced)
   }
 }
 
 // The revision of a district's latest survey, or 0 if it hasn't sent one.
 pub fn State.revision(self, district: Name) -> Int { @districts.get(district)?.revision else 0 }
-
-pub fn State.parents(self, id: Id) -> List<Id> {
-  @live.get(id)?.parents else @ended.get(id)?.parents else panic("no such identity was given out")
-}
 
 pub fn patch_of(key: PatchKey, part: Part) -> Patch {
   Patch { district: key.0, name: key.1, area: part.area, cells: part.cells }

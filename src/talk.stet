@@ -2,20 +2,24 @@
 // what's on disk.
 import error
 import net
+import tasks
 import server/auth_throttle
 import server/config
 import server/listener
 import server/rules
 import server/store
 import ./protocol { Query }
-import ./queries
+import ./queries { Piece }
 import ./rejection { Rejection }
 import ./revising
-import ./state { database }
+import ./state { database, State }
 import ./surveys { Name, Survey }
 
 const max_request_size = 1_024
 const max_survey_line_size = 2 << 20  // One patch may have all of a survey's cells.
+
+// A client that reads slowly keeps an old version of the map in memory, for this long at most.
+const reply_timeout = 10m
 
 pub const options: listener.Options = listener.Options {
   files_per_connection: 0,
@@ -33,12 +37,15 @@ fn serve(edit connection: listener.Connection, tokens: config.Tokens) {
   connection.send("OK {district}\n")
   loop {
     connection.mark_idle()  // A shutdown doesn't wait for a connection that is between requests.
-    reply = match protocol.parse_request(connection.read_line(max_request_size)) {
-      :query(query) => answer(district, query)
-      :begin_survey(revision) => save(read_survey(edit connection, district, revision))
+    match protocol.parse_request(connection.read_line(max_request_size)) {
+      :query(query) =>
+        tasks.limit_waits(reply_timeout, () => answer(edit connection, district, query))
+      :begin_survey(revision) => {
+        survey = read_survey(edit connection, district, revision)
+        connection.flush()  // Earlier replies needn't wait for the disk.
+        connection.send(save(survey))
+      }
     }
-
-    connection.send(reply)
   }
 }
 
@@ -52,14 +59,24 @@ fn sign_in(edit connection: listener.Connection, tokens: config.Tokens) -> Name 
   }
 }
 
-// Returns the reply.
-fn answer(district: Name, query: Query) -> Text {
-  store.read_state(database.state(), state => queries.answer(state, district, query)) catch e {
+// The whole reply comes from one version of the map, whatever is saved while it's being sent.
+fn answer(edit connection: listener.Connection, district: Name, query: Query) {
+  snapshot = database.state()
+  var rest: Query? = query
+  while rest.take() is some(next) {
+    piece = read_piece(snapshot, district, next)
+    connection.send(piece.lines)
+    rest = piece.rest
+  }
+}
+
+fn read_piece(snapshot: Frozen<State>, district: Name, query: Query) -> Piece {
+  store.read_state(snapshot, state => queries.answer(state, district, query)) catch e {
     match e {
-      Rejection(reason) => reason.reply()
+      Rejection(reason) => Piece { lines: reason.reply() }
       error.Error(failure) => {
         Log.line("can't read the map: {failure}")
-        Rejection.try_later.reply()
+        Piece { lines: Rejection.try_later.reply() }
       }
     }
   }
