@@ -193,3 +193,35 @@ test "a caller who is behind isn't told that an open infestation was contained" 
     }
   })
 }
+
+test "an infestation lists its parts, and a change to them is announced" {
+  with_server(() => {
+    merge_and_split()
+    four = "4 contained area=35 lead=west parents=3"
+    expect send("west", "PARTS 4") == "PART east low-bank 5\nPART west ditch 30\nOK {four}"
+    expect send("west", "PARTS 3") == "OK 3 ended parents=1,2 children=4,5"
+    expect send("west", "PARTS 6") == "ERR unknown"
+
+    file_survey("west", 2, ["drain 30 9,2", "verge 20 9,7"])
+    expect send("west", "CHANGES 8") == "CHANGE 9 {four}\nOK 9"
+  })
+}
+
+test "an ancestor is listed once, however many ways lead to it" {
+  with_server(() => {
+    merge_and_split()
+    file_survey("east", 3, ["bank 45 10,2 10,7"])
+    expect send("west", "ANCESTRY 6") == """
+      INFESTATION 6 contained area=95 lead=west parents=4,5
+      INFESTATION 5 ended parents=3 children=6
+      INFESTATION 4 ended parents=3 children=6
+      INFESTATION 3 ended parents=1,2 children=4,5
+      INFESTATION 2 ended parents=- children=3
+      INFESTATION 1 ended parents=- children=3
+      OK
+      """
+
+    expect send("west", "ANCESTRY 2") == "INFESTATION 2 ended parents=- children=3\nOK"
+    expect send("west", "ANCESTRY 7") == "ERR unknown"
+  })
+}

@@ -2,10 +2,18 @@
 import ./grid { Cell, Coordinate, Plot }
 import ./lineage { Id }
 import ./rejection { Rejection }
-import ./surveys { Area, Name }
+import ./surveys { Area, Name, PatchKey }
 
 pub type Request = query(Query) | begin_survey(revision: Int)
-pub type Query = revision | find(district: Name, patch: Name) | show(Id) | changes(after: Int)
+
+pub type Query =
+  | revision
+  | find(district: Name, patch: Name)
+  | show(Id)
+  | parts(id: Id, after: PatchKey?)
+  | ancestry(List<Id>)
+  | changes(after: Int)
+
 pub type SurveyLine = ground(Plot) | patch(name: Name, area: Area, cells: List<Cell>) | end
 
 // Parses the first line of a connection, and returns its token.
@@ -20,6 +28,8 @@ pub fn parse_request(line: [u8]) -> Request {
     ["REVISION"] => :query(:revision)
     ["FIND", district, patch] => :query(:find(parse_name(district), parse_name(patch)))
     ["SHOW", id] => :query(:show(parse_number(id)))
+    ["PARTS", id] => :query(:parts(parse_number(id), none))
+    ["ANCESTRY", id] => :query(:ancestry([parse_number(id)]))
     ["CHANGES", after] => :query(:changes(parse_number(after)))
     else => fail Rejection.syntax
   }

@@ -3,7 +3,7 @@ import ./lineage { Id }
 import ./protocol { Query }
 import ./rejection { Rejection }
 import ./state { State }
-import ./surveys { Name }
+import ./surveys { Name, PatchKey }
 
 // A long reply is made and sent in pieces of about this many bytes.
 const piece_size = 64 << 10
@@ -19,11 +19,46 @@ pub fn answer(state: State, caller: Name, query: Query) -> Piece {
       show(state, part.infestation)
     }
     :show(id) => show(state, id)
+    :parts(id, after) => list_parts(state, id, after)
+    :ancestry(ids) => list_ancestry(state, ids)
     :changes(after) => list_changes(state, after)
   }
 }
 
 fn show(state: State, id: Id) -> Piece { Piece { lines: "OK {describe(state, id)}\n" } }
+
+fn list_parts(state: State, id: Id, after: PatchKey?) -> Piece {
+  if not state.live.has(id) and not state.ended.has(id) { fail Rejection.unknown }
+
+  var lines = ""
+  for row in state.parts.all_with_key(it => it.infestation, id).after(after) {
+    (district, name) = row.key()
+    lines.add("PART {district} {name} {row.value().area}\n")
+    if lines.size >= piece_size { return Piece { lines, rest: :parts(id, row.key()) } }
+  }
+
+  Piece { lines: "{lines}OK {describe(state, id)}\n" }
+}
+
+// Lists these infestations and their ancestors, newest first. In that order, every line of descent
+// has reached an ancestor before its turn comes, so its repeats are all together.
+fn list_ancestry(state: State, take ids: List<Id>) -> Piece {
+  var pending = Heap.of(ids, is_newer), lines = ""
+  while pending.pop(is_newer) is some(id) {
+    if pending.peek() == id { continue }
+    lines.add("INFESTATION {describe(state, id)}\n")
+    for parent in parents_of(state, id) { pending.push(parent, is_newer) }
+    if lines.size >= piece_size { return Piece { lines, rest: :ancestry(pending.into_list()) } }
+  }
+
+  Piece { lines: "{lines}OK\n" }
+}
+
+fn is_newer(a: Id, b: Id) -> Bool { a > b }
+
+fn parents_of(state: State, id: Id) -> List<Id> {
+  state.live.get(id)?.parents else state.ended.get(id)?.parents else fail Rejection.unknown
+}
 
 fn list_changes(state: State, after: Int) -> Piece {
   if after > state.last_change { fail Rejection.unknown }

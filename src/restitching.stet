@@ -18,12 +18,20 @@ pub fn restitch(edit state: State, district: Name, revised: [Patch], surveyed: G
   sources = sources_of(stitched, region.origins)
   ids = lineage.identify(sources, state.last_id)
 
-  remove_other_parts(edit state, district, revised)
-  for at, patch in region.patches { save_part(edit state, patch, ids[stitched.labels[at]]) }
+  var altered = remove_other_parts(edit state, district, revised)
+  for at, patch in region.patches {
+    id = ids[stitched.labels[at]]
+    if save_part(edit state, patch, id) { altered.add(id) }
+  }
 
   // Endings come first, so that callers hear of a parent before its children.
   end_other_infestations(edit state, ids, sources)
-  for at, summary in stitched.summaries { save_live(edit state, ids[at], summary, sources[at]) }
+  for at, summary in stitched.summaries {
+    id = ids[at]
+    if altered.has(id) or state.live.get(id)?.summary != summary {
+      save_live(edit state, id, summary, sources[at])
+    }
+  }
 }
 
 fn revised_region(state: State, district: Name, revised: [Patch]) -> Region {
@@ -58,17 +66,26 @@ fn sources_of(stitched: Stitched, origins: [List<Id>]) -> List<List<Id>> {
   sources
 }
 
-fn remove_other_parts(edit state: State, district: Name, kept: [Patch]) {
+// Returns the infestations that lost a part.
+fn remove_other_parts(edit state: State, district: Name, kept: [Patch]) -> Set<Id> {
   names = Set.of(kept.map(patch => copy patch.name))
-  for key in state.parts.all().under(district).keys() {
-    if not names.has(key.1) { state.parts.remove(key) }
+  var altered = Set<Id>()
+  for (key, part) in state.parts.all().under(district).to_list() {
+    if names.has(key.1) { continue }
+    state.parts.remove(key)
+    altered.add(part.infestation)
   }
+
+  altered
 }
 
-fn save_part(edit state: State, patch: Patch, infestation: Id) {
+// Returns false if it was saved just like this already.
+fn save_part(edit state: State, patch: Patch, infestation: Id) -> Bool {
   key = (patch.district, patch.name)
   part = Part { area: patch.area, cells: patch.cells, infestation }
-  if state.parts.get(key) != part { state.parts.put(key, part) }
+  if state.parts.get(key) == part { return false }
+  state.parts.put(key, part)
+  true
 }
 
 fn end_other_infestations(edit state: State, ids: [Id], sources: [List<Id>]) {
@@ -85,7 +102,6 @@ fn end_other_infestations(edit state: State, ids: [Id], sources: [List<Id>]) {
 
 fn save_live(edit state: State, id: Id, summary: Summary, sources: [Id]) {
   earlier = state.live.get(id)
-  if earlier?.summary == summary { return }
   change = announce(edit state, id, earlier?.change)
   state.live.put(id, Live { summary, parents: earlier?.parents else sources, change })
   state.last_id = max(state.last_id, id)

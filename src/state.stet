@@ -4,15 +4,18 @@ import server/store
 import ./grid { Cell, Plot }
 import ./lineage { Id }
 import ./stitching { Summary }
-import ./surveys { Area, Load, Name, Patch }
+import ./surveys { Area, Load, Name, Patch, PatchKey }
 
 // What's kept of a district's latest survey.
 pub data District { revision: Int, plots: List<Plot>, load: Load }
 
-// A patch is known by its district, and the name that the district gave it.
-pub type PatchKey = (Name, Name)
-
 pub data Part { area: Area, cells: List<Cell>, infestation: Id }
+
+pub data PartIndexes { infestation: store.Index<Id> }
+
+pub PartIndexes is store.Indexes<PatchKey, Part> {
+  fn add_keys(edit self, _key: PatchKey, part: Part) { @infestation.add(part.infestation) }
+}
 
 // An infestation's parents are those that merged or split to make it. `change` is the number of its
 // latest change.
@@ -23,7 +26,7 @@ pub data Ended { parents: List<Id>, children: List<Id> }
 
 pub type State {
   pub districts: store.Table<Name, District> = store.Table(),
-  pub parts: store.Table<PatchKey, Part> = store.Table(),
+  pub parts: store.Table<PatchKey, Part, store.InMemory, PartIndexes> = store.Table(),
   pub live: store.Table<Id, Live> = store.Table(),
   pub ended: store.Table<Id, Ended, store.OnDisk> = store.Table(),
 

@@ -16,6 +16,9 @@ pub type Area = Int where 1 <= it <= 1_000_000_000_000
 // `cells` are where the patch touches the edge of its district's ground, if it does.
 pub data Patch { district: Name, name: Name, area: Area, cells: List<Cell> }
 
+// A patch is known by its district, and the name that the district gave it.
+pub type PatchKey = (Name, Name)
+
 // How much room some surveys take. A plot takes one row for each cell of its height.
 pub data Load { rows: Int = 0, patches: Int = 0, cells: Int = 0 }
 
