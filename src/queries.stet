@@ -5,13 +5,11 @@ import ./rejection { Rejection }
 import ./state { State }
 import ./surveys { Name, PatchKey }
 
-// A long reply is made and sent in pieces of about this many bytes.
-const piece_size = 64 << 10
-
 // Some lines of a reply, and the query whose reply is the rest of it.
 pub data Piece { lines: Text, rest: Query? = none }
 
-pub fn answer(state: State, caller: Name, query: Query) -> Piece {
+// A piece ends with the line that brings it to `piece_size` bytes.
+pub fn answer(state: State, caller: Name, query: Query, piece_size: Size) -> Piece {
   match query {
     :revision => Piece { lines: "OK {state.revision(caller)}\n" }
     :find(district, patch) => {
@@ -19,15 +17,15 @@ pub fn answer(state: State, caller: Name, query: Query) -> Piece {
       show(state, part.infestation)
     }
     :show(id) => show(state, id)
-    :parts(id, after) => list_parts(state, id, after)
-    :ancestry(ids) => list_ancestry(state, ids)
-    :changes(after) => list_changes(state, after)
+    :parts(id, after) => list_parts(state, id, after, piece_size)
+    :ancestry(ids) => list_ancestry(state, ids, piece_size)
+    :changes(after) => list_changes(state, after, piece_size)
   }
 }
 
 fn show(state: State, id: Id) -> Piece { Piece { lines: "OK {describe(state, id)}\n" } }
 
-fn list_parts(state: State, id: Id, after: PatchKey?) -> Piece {
+fn list_parts(state: State, id: Id, after: PatchKey?, piece_size: Size) -> Piece {
   if not state.live.has(id) and not state.ended.has(id) { fail Rejection.unknown }
 
   var lines = ""
@@ -42,7 +40,7 @@ fn list_parts(state: State, id: Id, after: PatchKey?) -> Piece {
 
 // Lists these infestations and their ancestors, newest first. In that order, every line of descent
 // has reached an ancestor before its turn comes, so its repeats are all together.
-fn list_ancestry(state: State, take ids: List<Id>) -> Piece {
+fn list_ancestry(state: State, take ids: List<Id>, piece_size: Size) -> Piece {
   var pending = Heap.of(ids, is_newer), lines = ""
   while pending.pop(is_newer) is some(id) {
     if pending.peek() == id { continue }
@@ -60,7 +58,7 @@ fn parents_of(state: State, id: Id) -> List<Id> {
   state.live.get(id)?.parents else state.ended.get(id)?.parents else fail Rejection.unknown
 }
 
-fn list_changes(state: State, after: Int) -> Piece {
+fn list_changes(state: State, after: Int, piece_size: Size) -> Piece {
   if after > state.last_change { fail Rejection.unknown }
 
   var lines = ""

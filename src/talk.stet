@@ -18,6 +18,9 @@ import ./surveys { Name, Survey }
 const max_request_size = 1_024
 const max_survey_line_size = 2 << 20  // One patch may have all of a survey's cells.
 
+// A long reply is made and sent in pieces of about this many bytes.
+const piece_size = 64 << 10
+
 // A client that reads slowly keeps an old version of the map in memory, for this long at most.
 const reply_timeout = 10m
 
@@ -71,7 +74,7 @@ fn answer(edit connection: listener.Connection, district: Name, query: Query) {
 }
 
 fn read_piece(snapshot: Frozen<State>, district: Name, query: Query) -> Piece {
-  store.read_state(snapshot, state => queries.answer(state, district, query)) catch e {
+  store.read_state(snapshot, state => queries.answer(state, district, query, piece_size)) catch e {
     match e {
       Rejection(reason) => Piece { lines: reason.reply() }
       error.Error(failure) => {
