@@ -225,3 +225,93 @@ test "an ancestor is listed once, however many ways lead to it" {
     expect send("west", "ANCESTRY 7") == "ERR unknown"
   })
 }
+
+test "surveys that arrive together are stitched, and of two rivals only one is taken" {
+  with_server(() => {
+    for district in ["west", "east"] { sign_in(district, district) }
+    sign_in("rival", "west")
+    (west, rival, east) = simulate(
+      only: [],
+      () => tasks.all(
+        () => send("west", survey_text("west", 1, ["ditch 30 9,5"])),
+        () => send("rival", survey_text("west", 1, ["ditch 50 9,5"])),
+        () => send("east", survey_text("east", 1, ["bank 45 10,5"])),
+      ),
+    )
+
+    expect east == "OK 1" and [west, rival].sorted() == ["ERR stale 1", "OK 1"]
+    expected = if west == "OK 1" { "area=75 lead=east" } else { "area=95 lead=west" }
+    expect send("east", "CHANGES 0") == "CHANGE 2 1 contained {expected} parents=-\nOK 2"
+  })
+}
+
+test "a survey that's cut off changes nothing" {
+  with_server(() => {
+    for connection in ["west", "dropped"] { sign_in(connection, "west") }
+    file_survey("west", 1, ["ditch 30 9,5"])
+    expect send("dropped", "SURVEY 2\nGROUND 0,0 9,9") == ""
+    scenarios.close("dropped")
+    expect send("west", "REVISION\nSHOW 1") == "OK 1\nOK 1 open area=30 lead=west parents=-"
+  })
+}
+
+test "a full disk turns surveys away until there's room, and queries go on" {
+  with_server(() => {
+    sign_in("west", "west")
+    set_disk_fault(:full)
+    expect send("west", survey_text("west", 1, ["ditch 30 9,5"])) == "ERR try-later"
+    expect send("west", "CHANGES 0") == "OK 0"
+    set_disk_fault(:ok)
+    file_survey("west", 1, ["ditch 30 9,5"])
+  })
+}
+
+test "whatever fails, a merge is saved whole or not at all, and a confirmed one lasts" {
+  apart = """
+    CHANGE 1 1 open area=30 lead=west parents=-
+    CHANGE 2 2 open area=20 lead=west parents=-
+    OK 2
+    """
+  merged = """
+    CHANGE 3 1 ended parents=- children=3
+    CHANGE 4 2 ended parents=- children=3
+    CHANGE 5 3 contained area=95 lead=west parents=1,2
+    OK 5
+    """
+
+  with_server(() => {
+    for district in ["west", "east"] { sign_in(district, district) }
+    file_survey("west", 1, ["ditch 30 9,2", "verge 20 9,7"])
+    bridge = survey_text("east", 1, ["bank 45 10,2 10,7"])
+    reply = simulate(() => send("east", bridge))
+
+    sign_in("retry", "east")
+    seen = send("retry", "CHANGES 0")
+    expect seen == merged or (seen == apart and reply != "OK 1")
+    expect send("retry", bridge) == "OK 1"
+
+    power_loss()
+    start([])
+    sign_in("later", "west")
+    expect send("later", "CHANGES 0") == merged
+  })
+}
+
+test "a long reply shows one version of the map, though a survey is saved partway through it" {
+  with_server(() => {
+    for district in ["west", "east"] { sign_in(district, district) }
+    patches = List.filled_by(2_500, at => "{at.zero_pad(64)} 1 9,{at}")
+    lines = patches.map(patch => "PATCH {patch}\n").join("")
+    expect send("west", "SURVEY 1\nGROUND 0,0 9,2499\n{lines}END") == "OK 1"
+
+    // East doesn't read yet, so the server has to wait after the first 64 KB of 190.
+    head = write_bytes("east", "PARTS 1\n", 0s)
+    expect not head.bytes().contains("OK")
+    scenarios.wait(1s)
+    file_survey("west", 2, [])
+
+    whole = (head.bytes() + write_bytes("east", "", 10s).bytes()).utf8_lossy()
+    expect whole.count("PART ") == 2_500
+    expect whole.ends_with("\nOK 1 open area=2500 lead=west parents=-\n")
+  })
+}
