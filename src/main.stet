@@ -18,6 +18,10 @@ data Options is cli.Cli {
   data: cli.File?,      // the folder that holds the map (data by default)
 }
 
+// The region's quota bounds a change. Splitting a full region writes about as much as the store
+// would allow by default, and it has to be saved whole.
+const store_options: saved_state.Options = saved_state.Options { max_change_bytes: system.no_limit }
+
 // The exit code is 2 for a bad setting, 3 if the data is in use, 4 if it's damaged, and 1 for any
 // other failure.
 fn main() {
@@ -29,7 +33,7 @@ fn main() {
   }
 
   data: Path = options.data?.path() else "data"
-  with saved_state.Store = saved_state_disk.open_in(database, data) {
+  with saved_state.Store = saved_state_disk.open_in(database, data, store_options) {
     database.upkeep().run(() => listen(options.listen, tokens))
   }
 }

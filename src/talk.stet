@@ -26,6 +26,7 @@ const reply_timeout = 10m
 
 pub const options: listener.Options = listener.Options {
   files_per_connection: 0,
+  memory_per_connection: 8 << 20,  // for the largest survey
   shutdown_timeout: 10s,
 }
 

@@ -1,0 +1,91 @@
+#!/usr/bin/env python3
+"""Fills the built server to the region's quota, with the longest names and the largest areas. One
+survey then merges every patch in the region, and the next splits them all apart."""
+import os
+import socket
+import subprocess
+
+PORT = int(os.environ["PORT"])
+AREA = 10**12
+SPOKES = 199_999  # These patches don't touch each other, but each touches the hub.
+HUB = 20          # The district that has the hub. The 20 before it have the spokes.
+
+
+def name(number):
+    return f"{number:064}"
+
+
+def token(district):
+    return f"secret-token-of-district-{district}"
+
+
+def start():
+    tokens = ",".join(f"{name(district)}:{token(district)}" for district in range(HUB + 2))
+    server = subprocess.Popen(
+        [os.environ["PROGRAM"], "--listen", f"127.0.0.1:{PORT}"],
+        env={**os.environ, "DISTRICT_TOKENS": tokens},
+        stdout=subprocess.PIPE,
+    )
+    assert server.stdout.readline().startswith(b"listening")
+    return server
+
+
+def expect(district, request, last_line, listed=0):
+    with socket.create_connection(("127.0.0.1", PORT), timeout=120) as connection:
+        connection.sendall(f"AUTH {token(district)}\n{request}\n".encode())
+        replies = connection.makefile()
+        assert replies.readline() == f"OK {name(district)}\n"
+        for count, line in enumerate(replies):
+            if line.startswith(("OK", "ERR")):
+                assert (line, count) == (f"{last_line}\n", listed), (request[:20], line[:200], count)
+                return
+    raise AssertionError(f"no reply to {request[:20]!r}")
+
+
+def survey(revision, patches):
+    """Each of the patches' cells is a plot of its own."""
+    lines = [f"SURVEY {revision}"]
+    for number, cells in enumerate(patches):
+        words = [f"{x - 10**9},{y - 10**9}" for x, y in cells]
+        lines += [f"GROUND {word} {word}" for word in words]
+        lines.append(f"PATCH {name(number)} {AREA} {' '.join(words)}")
+    return "\n".join(lines + ["END"])
+
+
+def spoke(number):
+    """One cell is at a corner of one of the hub's. The rest bring the region to a million."""
+    corner = (number % 2 * 2, number // 2 * 2)
+    return [corner] + [(10 + x, 2 * number) for x in range(4 if number < 150_004 else 3)]
+
+
+server = start()
+try:
+    for district in range(HUB):
+        numbers = range(SPOKES)[district * 10_000:][:10_000]
+        expect(district, survey(1, map(spoke, numbers)), "OK 1")
+
+    expect(HUB, survey(1, [[(1, 4 * y + 1) for y in range(50_000)]]), "OK 1")
+    expect(HUB + 1, "SURVEY 1\nPATCH more 1\nEND", "ERR region-full")
+    expect(HUB + 1, "SURVEY 1\nGROUND 0,0 0,0\nEND", "ERR region-full")
+
+    whole = SPOKES + 1
+    parents = ",".join(map(str, range(1, whole)))
+    merged = f"OK {whole} open area={whole * AREA} lead={name(0)} parents={parents}"
+    expect(0, f"SHOW {whole}", merged)
+    expect(0, f"PARTS {whole}", merged, listed=whole)
+
+    expect(HUB, survey(2, []), "OK 2")
+    server.kill()
+    server.wait()
+    server = start()
+
+    first = whole + 1
+    split = f"OK {first} open area={AREA} lead={name(0)} parents={whole}"
+    expect(0, f"FIND {name(0)} {name(0)}", split)
+    expect(0, f"ANCESTRY {first}", "OK", listed=first)
+    expect(0, "CHANGES 0", f"OK {3 * SPOKES + 2}", listed=whole + SPOKES)
+
+    server.terminate()
+    assert server.wait(30) == 0
+finally:
+    server.kill()
