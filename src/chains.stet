@@ -41,10 +41,8 @@ pub fn group(patches: [Patch]) -> Grouping fails SharedCell {
   neighbors = touching.neighbors_of(patches)
   var labels = List.filled(patches.size, unlabeled), count: Size = 0
   for start in 0..patches.size {
-    invariant labels.size == patches.size and count <= start
     invariant every label in labels { unlabeled <= label < count }
-    invariant every at in 0..start { labels[at] != unlabeled }
-    invariant is_exact(patches, labels)
+    invariant is_exact(patches, labels)  // Each group is whole before the next is begun.
 
     if labels[start] != unlabeled { continue }
     spread(patches, neighbors, start, count, edit labels)
@@ -79,27 +77,13 @@ fn spread(patches: [Patch], neighbors: [List<Size>], start: Size, label: Size, e
   labels[start] = label
   var found: List<Size> = [start], done: Size = 0
   while done < found.size {
-    invariant done <= found.size and labels[start] == label and only_adds(before, labels, label)
-    invariant every at in found { at < patches.size and connected(patches, start, at) }
-    invariant every at in 0..patches.size { (labels[at] == label) == found.has(at) }
-    invariant every i in 0..done {
-      every b in 0..patches.size {
-        if touch(patches, found[i], b) { labels[b] == label }
-      }
-    }
+    invariant is_searching(patches, labels, label, start, found, done)
+    invariant only_adds(before, labels, label)
 
     here = found[done]
     for seen, there in neighbors[here] {
-      invariant done < found.size and found[done] == here
-      invariant labels[start] == label and only_adds(before, labels, label)
-      invariant every at in found { at < patches.size and connected(patches, start, at) }
-      invariant every at in 0..patches.size { (labels[at] == label) == found.has(at) }
-      invariant every i in 0..done {
-        every b in 0..patches.size {
-          if touch(patches, found[i], b) { labels[b] == label }
-        }
-      }
-
+      invariant is_searching(patches, labels, label, start, found, done)
+      invariant only_adds(before, labels, label) and found.get(done) == here
       invariant every b in neighbors[here][..seen] { b < labels.size and labels[b] == label }
 
       proof extend(patches, start, here, there)

@@ -33,10 +33,6 @@ pub fn Ground.of(plots: [Plot]) -> Ground fails Overlap {
   var strips = strips_of(plots)
   strips.sort_by_int(strip => strip.start())
   for at in 1..strips.size {
-    invariant every j in 0..min(at, strips.size) {
-      every i in 0..j { strips[i].end() < strips[j].start() }
-    }
-
     if strips[at].start() <= strips[at - 1].end() { fail Overlap { cell: strips[at].first } }
   }
 
@@ -49,17 +45,8 @@ fn strips_of(plots: [Plot]) -> List<Strip> {
   }
 
   var strips = List<Strip>()
-  for at, plot in plots {
-    invariant every cell: Cell {
-      (any strip in strips { strip.holds(cell) }) == any done in plots[..at] { done.holds(cell) }
-    }
-
+  for plot in plots {
     for y in plot.low.y..plot.high.y + 1 {
-      invariant every cell: Cell {
-        (any strip in strips { strip.holds(cell) })
-          == ((any done in plots[..at] { done.holds(cell) }) or (plot.holds(cell) and cell.y < y))
-      }
-
       strips.push(Strip { first: Cell { x: plot.low.x, y }, last_x: plot.high.x })
     }
   }

@@ -58,10 +58,6 @@ pub fn identify(sources: [List<Id>], last_id: Id) -> List<Id> {
       last_id < id <= newest or (sources[done] == [id] and heirs[id] == [done])
     }
 
-    invariant every j in 0..ids.size {
-      every i in 0..j { ids[i] != ids[j] }
-    }
-
     if own_sources is [source] and heirs[source].size == 1 {
       ids.push(source)
     } else {

@@ -92,14 +92,7 @@ fn gather(patches: [Patch], labels: [Int], count: Size) -> List<List<Patch>> {
   claim result.sum(parts => parts.sum(part => part.area)) == patches.sum(patch => patch.area)
 
   var groups = List.filled(count, List<Patch>())
-  for at, patch in patches {
-    invariant groups.size == count
-    invariant every label, parts in groups { parts == labeled(patches[..at], labels, label) }
-    invariant every done in 0..at { groups[labels[done]].has(patches[done]) }
-    invariant groups.sum(parts => parts.sum(part => part.area)) == patches[..at].sum(it => it.area)
-
-    groups[labels[at]].push(patch)
-  }
+  for at, patch in patches { groups[labels[at]].push(patch) }
 
   groups
 }

@@ -1,6 +1,30 @@
 // Lemmas about chains of touching patches.
 part of chains
 
+// The patches in `found` are those with this label. They're all connected to `start`, and they
+// include all that the first `done` of them touch.
+spec fn is_searching(
+  patches: [Patch],
+  labels: [Int],
+  label: Int,
+  start: Size,
+  found: [Size],
+  done: Int,
+) -> Bool {
+  labels.size == patches.size
+    and done <= found.size
+    and labels.get(start) == label
+    and (every at in found { at < patches.size and connected(patches, start, at) })
+    and (every at in 0..patches.size {
+      (labels[at] == label) == any it in found { it == at }
+    })
+    and every i in 0..done {
+      every b in 0..patches.size {
+        if touch(patches, found[i], b) { labels[b] == label }
+      }
+    }
+}
+
 // Whatever touches a patch with this label has it too.
 spec fn is_closed(patches: [Patch], labels: [Int], label: Int) -> Bool {
   labels.size == patches.size and every a in 0..labels.size {
