@@ -10,6 +10,11 @@
   whose name sorts first.
 - **Who keeps the identity in a merge or a split?** Nobody. The results get new identities, and the
   old ones become their parents.
+- **Which earlier patch does a revised one continue?** Each of its district's that had the same name
+  or any of the same cells. So if a piece splits off with a new name and none of the old cells, it
+  brings no ancestry with it.
+- **Do callers need every state that an infestation passed through?** Here they get every identity,
+  but only its latest state, so that an old "contained" is never reported.
 - **Is there more than one species?** The spec names none, so one peer maps one weed.
 
 ## Rules that must always hold
@@ -18,7 +23,20 @@
 3. An infestation is never reported as contained while it touches a border whose other side hasn't
    been surveyed.
 4. Every infestation has one lead district, and no district has more of it than the lead does.
-5. If I collect the changes, I miss nothing. Ancestry is never rewritten, and an identity that has
-   ended is never used again.
+5. If I collect the changes, I have every infestation as it now is. Ancestry is never rewritten, and
+   an identity that has ended is never used again.
 6. Only my district can change my survey. It's taken whole or not at all, and once it's confirmed,
    neither a crash nor a late copy of an older one undoes it.
+
+## Other rules
+- Two patches of one district are joined if their cells touch, just as those of two districts are.
+- Districts are trusted to list every border cell of a patch. One that lists none is contained.
+- The grid's outer edge has no other side, so it doesn't leave an infestation open.
+- An infestation keeps its identity as it grows, shrinks or gains a newly reported patch.
+- One whose patches are all gone ends with no children, whether they were cleared or their ground
+  was withdrawn. If they're reported again, by any district, they don't descend from it.
+- An infestation is listed in the changes when any of its parts changes, even if its own line doesn't.
+- Ended infestations are kept for good, without their parts or areas.
+- Ground belongs to the district that surveyed it first, until that district's survey leaves it out.
+- A survey never expires, and stays even if its district's token is removed.
+- Any district may read any infestation.
