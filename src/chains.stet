@@ -2,7 +2,8 @@
 part proofs/chains
 
 import ./surveys { Patch }
-import ./touching { SharedCell, touch }
+import ./touching { is_shared, SharedCell, touch }
+import ./grid { Cell }
 
 pub spec fn connected(patches: [Patch], a: Int, b: Int) -> Bool {
   any chain: Chain { joins(chain, patches, a, b) }
@@ -25,6 +26,11 @@ pub data Grouping { count: Size, labels: List<Int> }
 const unlabeled = -1
 
 pub fn group(patches: [Patch]) -> Grouping fails SharedCell {
+  claim if fails SharedCell { cell } { is_shared(patches, cell) }
+  claim if succeeds {
+    every cell: Cell { not is_shared(patches, cell) }
+  }
+
   claim if succeeds { result.labels.size == patches.size }
   claim if succeeds {
     every label in result.labels { 0 <= label < result.count }

@@ -23,7 +23,16 @@ pub spec fn Ground.holds(self, cell: Cell) -> Bool {
 // Two plots both hold this cell.
 pub data Overlap { cell: Cell }
 
+pub spec fn plots_holding(plots: [Plot], cell: Cell) -> Int {
+  plots.count(plot => plot.holds(cell))
+}
+
 pub fn Ground.of(plots: [Plot]) -> Ground fails Overlap {
+  claim if fails Overlap { cell } { plots_holding(plots, cell) > 1 }
+  claim if succeeds {
+    every cell: Cell { plots_holding(plots, cell) <= 1 }
+  }
+
   claim if succeeds {
     every cell: Cell {
       result.holds(cell) == any plot in plots { plot.holds(cell) }
@@ -39,14 +48,29 @@ pub fn Ground.of(plots: [Plot]) -> Ground fails Overlap {
   Ground { strips }
 }
 
+spec fn strips_holding(strips: [Strip], cell: Cell) -> Int {
+  strips.count(strip => strip.holds(cell))
+}
+
 fn strips_of(plots: [Plot]) -> List<Strip> {
   claim every cell: Cell {
     (any strip in result { strip.holds(cell) }) == any plot in plots { plot.holds(cell) }
   }
 
+  claim every cell: Cell { strips_holding(result, cell) == plots_holding(plots, cell) }
+
   var strips = List<Strip>()
-  for plot in plots {
+  for at, plot in plots {
+    invariant every cell: Cell {
+      strips_holding(strips, cell) == plots_holding(plots[..at], cell)
+    }
+
     for y in plot.low.y..plot.high.y + 1 {
+      invariant every cell: Cell {
+        strips_holding(strips, cell)
+          == plots_holding(plots[..at], cell) + if plot.holds(cell) and cell.y < y { 1 } else { 0 }
+      }
+
       strips.push(Strip { first: Cell { x: plot.low.x, y }, last_x: plot.high.x })
     }
   }

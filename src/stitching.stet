@@ -3,7 +3,7 @@ import ./chains { connected }
 import ./grid { Cell }
 import ./ground { Ground }
 import ./surveys { Name, Patch }
-import ./touching { SharedCell }
+import ./touching { is_shared, SharedCell }
 
 // An open infestation may go on into ground that nobody has surveyed.
 pub type Status = contained | open
@@ -14,6 +14,11 @@ pub data Summary { status: Status, area: Int, lead: Name }
 pub data Stitched { labels: List<Int>, summaries: List<Summary> }
 
 pub fn stitch(patches: [Patch], surveyed: Ground) -> Stitched fails SharedCell {
+  claim if fails SharedCell { cell } { is_shared(patches, cell) }
+  claim if succeeds {
+    every cell: Cell { not is_shared(patches, cell) }
+  }
+
   claim if succeeds { result.labels.size == patches.size }
   claim if succeeds {
     every label in result.labels { 0 <= label < result.summaries.size }

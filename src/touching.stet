@@ -11,8 +11,19 @@ pub spec fn touch(patches: [Patch], a: Int, b: Int) -> Bool {
 // Two patches both list this cell.
 pub data SharedCell { cell: Cell }
 
+pub spec fn is_shared(patches: [Patch], cell: Cell) -> Bool {
+  any b in 0..patches.size {
+    any a in 0..b { patches[a].cells.has(cell) and patches[b].cells.has(cell) }
+  }
+}
+
 // Returns the patches that each one touches. A list may have repeats, and the patch itself.
 pub fn neighbors_of(patches: [Patch]) -> List<List<Size>> fails SharedCell {
+  claim if fails SharedCell { cell } { is_shared(patches, cell) }
+  claim if succeeds {
+    every cell: Cell { not is_shared(patches, cell) }
+  }
+
   claim if succeeds { result.size == patches.size }
   claim if succeeds {
     every a in 0..patches.size {
@@ -26,6 +37,7 @@ pub fn neighbors_of(patches: [Patch]) -> List<List<Size>> fails SharedCell {
 
 // Returns the patch that lists each cell.
 fn holders_of(patches: [Patch]) -> Map<Cell, Size> fails SharedCell {
+  claim if fails SharedCell { cell } { is_shared(patches, cell) }
   claim if succeeds {
     every at in 0..patches.size {
       every cell in patches[at].cells { result.get(cell) == at }
