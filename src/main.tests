@@ -95,6 +95,28 @@ test "a survey's ground is 50,000 rows at most" {
   })
 }
 
+test "a survey has 10,000 patches at most" {
+  // The largest is read to its end. Its revision is out of turn, to spare stitching it here.
+  patches = List.filled_by(10_000, at => "PATCH p{at} 1\n").join("")
+  with_server(() => {
+    for connection in ["west", "later"] { sign_in(connection, "west") }
+    expect send("west", "SURVEY 2\n{patches}END") == "ERR stale 0"
+    expect_closed("west", "SURVEY 1\n{patches}PATCH more 1\nEND", "ERR too-large")
+    expect send("later", "REVISION\nCHANGES 0") == "OK 0\nOK 0"
+  })
+}
+
+test "a survey lists 50,000 cells at most, in one patch or in several" {
+  body = "GROUND 0,0 9,9\nPATCH ditch 1{" 9,5".repeat(50_000)}"
+  one_more = each(" 9,6", "\nPATCH verge 1 9,6")
+  with_server(() => {
+    for connection in ["west", "later"] { sign_in(connection, "west") }
+    expect send("west", "SURVEY 1\n{body}\nEND") == "OK 1"
+    expect_closed("west", "SURVEY 2\n{body}{one_more}\nEND", "ERR too-large")
+    expect send("later", "REVISION") == "OK 1"
+  })
+}
+
 test "a survey that contradicts itself is rejected whole" {
   with_server(() => {
     sign_in("west", "west")

@@ -183,3 +183,24 @@ test "after any surveys, every reply agrees with the model" (seed: u64) {
     expect ask(state, "ANCESTRY {id}") == history.ancestry(id) + ["OK"]
   }
 }
+
+test "the region can be filled, but not passed, by its rows, its patches or its cells alone" {
+  (rows, patches, cells) = (each(0, 1), each(0, 1), each(0, 1))  // how far over each will be
+  load = Load { rows: 999_999 + rows, patches: 199_999 + patches, cells: 999_999 + cells }
+  var state = State {}
+  state.districts.put("east", District { revision: 1, plots: [], load })
+
+  // The second revision takes the place of the first, and so needs no more room.
+  cell = Cell { x: 0, y: 0 }
+  for revision in 1..=2 {
+    var survey = Survey("west", revision)
+    survey.add_plot(Plot { low: cell, high: cell })
+    survey.add_patch("ditch", 1, [cell])
+    if rows + patches + cells > 0 {
+      expect submit(edit state, survey) fails :region_full
+      return
+    }
+
+    expect submit(edit state, survey) succeeds
+  }
+}

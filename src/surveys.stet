@@ -43,21 +43,28 @@ pub type Survey {
   pub readonly patches: List<Patch> = [],
   pub readonly load: Load = Load {},
 }
+  claim every patch in @patches { patch.district == @district }
+  claim @load.rows == @plots.sum(plot => plot.high.y - plot.low.y + 1) <= 50_000
+  claim @load.patches == @patches.size <= 10_000
+  claim @load.cells == @patches.sum(patch => patch.cells.size) <= 50_000
 
 pub fn Survey.new(district: Name, revision: Int) -> Survey { Survey { district, revision } }
 
 pub fn Survey.add_plot(edit self, plot: Plot) {
-  @reserve(Load { rows: plot.rows() })
+  claim fails == (old @load.rows + plot.rows() > 50_000)
+
+  @load = within_quota(@load.plus(Load { rows: plot.rows() }))
   @plots.push(plot)
 }
 
 pub fn Survey.add_patch(edit self, name: Name, area: Area, take cells: List<Cell>) {
-  @reserve(Load { patches: 1, cells: cells.size })
+  claim fails == (old @patches.size == 10_000 or old @load.cells + old cells.size > 50_000)
+
+  @load = within_quota(@load.plus(Load { patches: 1, cells: cells.size }))
   @patches.push(Patch { district: @district, name, area, cells })
 }
 
-fn Survey.reserve(edit self, more: Load) {
-  load = @load.plus(more)
+fn within_quota(load: Load) -> Load {
   if not load.fits(survey_quota) { fail Rejection.too_large }
-  @load = load
+  load
 }

@@ -68,6 +68,10 @@ try:
     expect(HUB + 1, "SURVEY 1\nPATCH more 1\nEND", "ERR region-full")
     expect(HUB + 1, "SURVEY 1\nGROUND 0,0 0,0\nEND", "ERR region-full")
 
+    # One more cell, with the same rows and patches, in a survey that has room for it.
+    last = survey(2, map(spoke, range(190_000, SPOKES))).removesuffix("\nEND")
+    expect(HUB - 1, f"{last} {last.split()[-1]}\nEND", "ERR region-full")
+
     whole = SPOKES + 1
     parents = ",".join(map(str, range(1, whole)))
     merged = f"OK {whole} open area={whole * AREA} lead={name(0)} parents={parents}"
