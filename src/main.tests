@@ -137,6 +137,15 @@ test "a revision can only be sent again with the same patches" {
   })
 }
 
+test "a revision can be sent again with its lines in another order" {
+  with_server(() => {
+    sign_in("west", "west")
+    lines = ["GROUND 0,5 9,9", "GROUND 0,0 9,4", "PATCH b 5 9,9", "PATCH a 5"]
+    expect send("west", "SURVEY 1\n{lines.join("\n")}\nEND") == "OK 1"
+    expect send("west", "SURVEY 1\n{lines.reversed().join("\n")}\nEND") == "OK 1"
+  })
+}
+
 // West's ground ends at x = 9, and east's begins at x = 10.
 fn survey_text(district: Str, revision: Int, patches: [Str]) -> Text {
   ground = if district == "west" { "0,0 9,9" } else { "10,0 19,9" }

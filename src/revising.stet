@@ -49,7 +49,12 @@ fn ground_of(plots: [Plot]) -> Ground {
 }
 
 fn is_saved(state: State, survey: Survey, patches: [Patch]) -> Bool {
-  state.districts.get(survey.district) == district_of(survey)
+  saved = state.districts.get(survey.district) else return false
+  saved.revision == survey.revision
+    and in_grid_order(saved.plots) == in_grid_order(survey.plots)
     and state.parts.all().under(survey.district).map(row => patch_of(row.key(), row.value()))
       == patches
 }
+
+// A survey's lines may come in any order. Saved plots don't overlap, so no two of them tie.
+fn in_grid_order(plots: [Plot]) -> List<Plot> { plots.sorted_by(plot => plot.low.position()) }
