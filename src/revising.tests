@@ -1,40 +1,28 @@
 // Files random surveys, and compares the replies to queries with a slow, plain model.
 import random
+import server/saved_state
+import ./drafts { districts, Draft }
 import ./grid { Cell }
 import ./protocol
 import ./queries
 import ./surveys { Name }
 
 // The model has each district's latest survey, and the identity that FIND gave each patch.
-data Model { surveys: Map<Name, Survey> = Map(), found: List<Found> = [] }
+data Model { surveys: Map<Name, Draft> = Map(), found: List<Found> = [] }
 data Found { patch: Patch, id: Int }
 
-const districts: List<Name> = ["west", "middle", "east"]
-
-// Each district has two columns of four cells that patches can be in. It usually surveys a margin
-// around them too, and sometimes surveys nothing.
-fn random_survey(edit rng: random.Rng, model: Model) -> Survey {
-  at = rng.below(3)
-  district = districts[at]
-  var survey = Survey(district, (model.surveys.get(district)?.revision else 0) + 1)
-  if rng.below(8) == 0 { return survey }
-
-  survey.add_plot(Plot {
-    low: Cell { x: if at == 0 { -1 } else { 2 * at }, y: -1 },
-    high: Cell { x: 2 * at + 1, y: 3 + rng.below(3) },
-  })
-
-  var cells = List.filled(8 + rng.below(12), List<Cell>())
-  for spot in 0..8 {
-    cells[rng.below(cells.size)].push(Cell { x: 2 * at + spot % 2, y: spot / 2 })
+// Checks the reply to a survey, takes the survey if it's accepted, and returns the kind of reply.
+fn Model.judge(edit self, draft: Draft, reply: Str) -> Text {
+  refusals = draft.refusals(@surveys)
+  if refusals != [] {
+    expect refusals.has(reply)
+    return reply.words().list()[1]
   }
 
-  first_name = rng.below(4)
-  for index in 0..rng.below(5) {
-    survey.add_patch("p{first_name + index}", 1 + rng.below(3), cells[index])
-  }
-
-  survey
+  expect reply == "OK {draft.revision}"
+  if @surveys.get(draft.district)?.revision == draft.revision { return "repeated" }
+  @surveys[draft.district] = draft
+  "accepted"
 }
 
 fn patches_touch(a: Patch, b: Patch) -> Bool {
@@ -151,13 +139,58 @@ fn Collector.collect(edit self, state: State) {
   }
 }
 
+// Does what the server does with a survey, and returns the reply. No survey may break a store rule.
+fn file(edit state: State, district: Name, request: Str) -> Text {
+  lines = request.lines()
+  :begin_survey(revision) = protocol.parse_request(lines[0]) else panic("it's not a survey")
+  var survey = Survey(district, revision)
+  for line in lines[1..] {
+    match protocol.parse_survey_line(line) {
+      :ground(plot) => survey.add_plot(plot)
+      :patch(name, area, cells) => survey.add_patch(name, area, cells)
+      :end => {}
+    }
+  }
+
+  var after = copy state, tx = saved_state.fake_tx("", Moment.epoch())
+  submit(edit after, survey) catch reason { return reason.reply().trim_end() }
+  saved_state.run_rules(state, after, edit tx)
+  expect tx.broken_rule.map(rule => "{rule.text()}") == none
+  state = after
+  "OK {revision}"
+}
+
+// Half are new and made with care. The rest have a slip, or were sent before, or both.
+fn next_draft(edit rng: random.Rng, model: Model, sent: [Draft]) -> Draft {
+  earlier = if rng.below(4) == 0 { rng.choice(sent.last_items(6)) } else { none }
+  var draft = copy earlier else drafts.random_draft(edit rng, model.surveys)
+  if rng.below(3) == 0 { draft.spoil(edit rng) }
+  draft
+}
+
 test "after any surveys, every reply agrees with the model" (seed: u64) {
+  _ = check_history(seed, 24)
+}
+
+test "the random surveys get every kind of reply" {
+  var kinds = Set<Text>()
+  for seed in 0..10 { kinds.add_all(check_history(u64(seed), 24)) }
+  expect kinds.keys().sorted()
+    == ["accepted", "duplicate", "outside", "overlap", "repeated", "shared-cell", "stale"]
+}
+
+// Returns the kinds of reply that the surveys got.
+fn check_history(seed: u64, length: Int) -> Set<Text> {
   var rng = random.new(seed), state = State {}, model = Model {}, history = History {}
-  var collector = Collector {}
-  for _ in 0..12 {
-    survey = random_survey(edit rng, model)
-    submit(edit state, survey)
-    model.surveys[survey.district] = survey
+  var collector = Collector {}, sent = List<Draft>(), kinds = Set<Text>()
+  for _ in 0..length {
+    draft = next_draft(edit rng, model, sent)
+    sent.push(draft)
+    changes = ask(state, "CHANGES {collector.after}")
+    reply = file(edit state, draft.district, draft.request(edit rng))
+    kind = model.judge(draft, reply)
+    kinds.add(kind)
+    if kind != "accepted" { expect ask(state, "CHANGES {collector.after}") == changes }
 
     found = model.surveys.values().flat_map(it => it.patches).map(patch => {
       Found { patch, id: number_in(ask(state, "FIND {patch.district} {patch.name}")[0]) }
@@ -182,6 +215,8 @@ test "after any surveys, every reply agrees with the model" (seed: u64) {
   for id, _ in history.descriptions {
     expect ask(state, "ANCESTRY {id}") == history.ancestry(id) + ["OK"]
   }
+
+  kinds
 }
 
 test "the region can be filled, but not passed, by its rows, its patches or its cells alone" {
