@@ -1,10 +1,12 @@
 // These tests run the real main on a simulated network, disk and clock.
 import tasks
 import server/scenarios { checkpoint, power_loss, send_sigterm, set_disk_fault, start, write_bytes }
+import ./drafts
+import ./model
 
 with scenarios
 
-const tokens = "DISTRICT_TOKENS=west:secret-token-of-west,east:secret-token-of-east"
+const tokens = "DISTRICT_TOKENS=west:secret-token-of-west,east:secret-token-of-east,middle:secret-token-of-middle"
 
 fn with_server(scenario: fn()) {
   scenarios.run(main, settings: ["--listen", "127.0.0.1:8090", tokens], scenario)
@@ -344,5 +346,24 @@ test "a long reply shows one version of the map, though a survey is saved partwa
     whole = (head.bytes() + write_bytes("east", "", 10s).bytes()).utf8_lossy()
     expect whole.count("PART ") == 2_500
     expect whole.ends_with("\nOK 1 open area=2500 lead=west parents=-\n")
+  })
+}
+
+test "the server agrees with the model, though the power fails between surveys" (seed: u64) {
+  with_server(() => {
+    var surveys = 0, restarts = 0
+    for district in drafts.districts { sign_in("{district}-0", district) }
+    _ = model.check_history(seed, (caller, request) => {
+      reply = send("{caller}-{restarts}", request)
+      if request.starts_with("SURVEY") { surveys += 1 }
+      if surveys / 7 > restarts {
+        power_loss()
+        start([])
+        restarts += 1
+        for district in drafts.districts { sign_in("{district}-{restarts}", district) }
+      }
+
+      reply
+    })
   })
 }
