@@ -1,4 +1,6 @@
 // The stored map, and the rules that every change to it has to follow.
+part history_rules
+
 import server/saved_state
 import server/store
 import ./grid { Cell, Plot }
@@ -61,22 +63,8 @@ pub State is saved_state.Stored {
     )
     tx.guard_rule("an infestation's area is the sum of its parts", areas_add_up)
 
-    keeps_ancestry = after.live.all_changes(before.live, (id, was, now) => {
-      earlier = was else return before.last_id < id <= after.last_id
-      (now?.parents else after.ended.get(id)?.parents) == earlier.parents
-    })
-
-    tx.guard_rule("an identity is given out once, and keeps its parents", keeps_ancestry)
-
-    history_is_fixed = after.ended.all_old_rows(before.ended, _ => false)
-    tx.guard_rule("an infestation that has ended never changes", history_is_fixed)
-
-    is_announced = after.live.all_changes(before.live, (id, _, now) => {
-      live = now else return true
-      live.change > before.last_change and after.changes.get(live.change) == id
-    })
-
-    tx.guard_rule("a live infestation that changes is announced", is_announced)
+    guard_ancestry(before, after, edit tx)
+    guard_changes(before, after, edit tx)
   }
 }
 
