@@ -2,15 +2,25 @@
 import ./ground { Ground }
 import ./lineage { Id, Origins }
 import ./rejection { Rejection }
-import ./state { Ended, Live, Part, patch_of, State }
+import ./saved_map { belongs, has_distinct_keys, has_patch }
+import ./state { Ended, Live, Part, Parts, parts_of, patch_of, State }
 import ./stitching { Stitched, Summary }
-import ./surveys { Name, Patch }
+import ./surveys { Name, Patch, PatchKey }
 
 // Every patch in the region, and for each, the infestations that it continues.
 data Region { patches: List<Patch> = [], origins: List<List<Id>> = [] }
 
 pub fn restitch(edit state: State, district: Name, revised: [Patch], surveyed: Ground) {
-  region = revised_region(state, district, revised)
+  proved require has_distinct_keys(revised)
+    and every patch in revised { patch.district == district }
+  claim identical(state.districts, old state.districts)
+  claim if succeeds {
+    every patch: Patch {
+      has_patch(state.parts, patch) == belongs(patch, old state.parts, district, revised)
+    }
+  }
+
+  region = revised_region(state.parts, district, revised)
   stitched = stitching.stitch(region.patches, surveyed) catch e {
     fail Rejection.shared_cell(e.cell)
   }
@@ -18,11 +28,10 @@ pub fn restitch(edit state: State, district: Name, revised: [Patch], surveyed: G
   sources = sources_of(stitched, region.origins)
   ids = lineage.identify(sources, state.last_id)
 
-  var altered = remove_other_parts(edit state, district, revised)
-  for at, patch in region.patches {
-    id = ids[stitched.labels[at]]
-    if save_part(edit state, patch, id) { altered.add(id) }
-  }
+  var altered = remove_other_parts(edit state.parts, district, revised)
+  altered.add_all(
+    save_parts(edit state.parts, region.patches, stitched.labels.map(label => ids[label]))
+  )
 
   // Endings come first, so that callers hear of a parent before its children.
   end_other_infestations(edit state, ids, sources)
@@ -34,9 +43,24 @@ pub fn restitch(edit state: State, district: Name, revised: [Patch], surveyed: G
   }
 }
 
-fn revised_region(state: State, district: Name, revised: [Patch]) -> Region {
+fn revised_region(parts: Parts, district: Name, revised: [Patch]) -> Region {
+  proved require has_distinct_keys(revised)
+    and every patch in revised { patch.district == district }
+  claim has_distinct_keys(result.patches)
+  claim every patch: Patch {
+    result.patches.has(patch) == belongs(patch, parts, district, revised)
+  }
+
   var region = Region {}, replaced = Origins()
-  for row in state.parts.all() {
+  for row in parts.all() {
+    invariant has_distinct_keys(region.patches)
+    invariant every patch: Patch {
+      region.patches.has(patch)
+        == (patch.district != district
+          and has_patch(parts, patch)
+          and not _rest.rows_left().has(patch.key()))
+    }
+
     (key, part) = (row.key(), row.value())
     if key.0 == district {
       replaced.add(key.1, part.cells, part.infestation)
@@ -46,7 +70,10 @@ fn revised_region(state: State, district: Name, revised: [Patch]) -> Region {
     }
   }
 
-  for patch in revised {
+  spec others = region.patches
+  for at, patch in revised {
+    invariant region.patches == others + revised[..at]
+
     region.patches.push(patch)
     region.origins.push(replaced.of_patch(patch))
   }
@@ -67,25 +94,58 @@ fn sources_of(stitched: Stitched, origins: [List<Id>]) -> List<List<Id>> {
 }
 
 // Returns the infestations that lost a part.
-fn remove_other_parts(edit state: State, district: Name, kept: [Patch]) -> Set<Id> {
+fn remove_other_parts(edit parts: Parts, district: Name, kept: [Patch]) -> Set<Id> {
+  claim every key: PatchKey {
+    parts.row(key)
+      == if key.0 != district or (any patch in kept { patch.name == key.1 }) {
+        (old parts).row(key)
+      } else {
+        none
+      }
+  }
+
   names = Set.of(kept.map(patch => copy patch.name))
+  prove every name: Name {
+    names.has(name) == any patch in kept { patch.name == name }
+  }
+
   var altered = Set<Id>()
-  for (key, part) in state.parts.all().under(district).to_list() {
+  own = parts_of(parts, district)
+  for done, (key, part) in own {
+    invariant every other: PatchKey {
+      is_gone = not names.has(other.1) and any at in 0..done { own[at].0 == other }
+      parts.row(other) == if is_gone { none } else { (old parts).row(other) }
+    }
+
     if names.has(key.1) { continue }
-    state.parts.remove(key)
+    parts.remove(key)
     altered.add(part.infestation)
   }
 
   altered
 }
 
-// Returns false if it was saved just like this already.
-fn save_part(edit state: State, patch: Patch, infestation: Id) -> Bool {
-  key = (patch.district, patch.name)
-  part = Part { area: patch.area, cells: patch.cells, infestation }
-  if state.parts.get(key) == part { return false }
-  state.parts.put(key, part)
-  true
+// `ids` has each patch's infestation. Returns the infestations that have a new or changed part.
+fn save_parts(edit parts: Parts, patches: [Patch], ids: [Id]) -> Set<Id> {
+  proved require has_distinct_keys(patches) and ids.size == patches.size
+  claim every at, patch in patches {
+    has_patch(parts, patch) and parts.row(patch.key())?.infestation == ids[at]
+  }
+
+  claim every key: PatchKey {
+    parts.row(key) == (old parts).row(key) or any patch in patches { patch.key() == key }
+  }
+
+  var altered = Set<Id>()
+  for at, patch in patches {
+    key = (patch.district, patch.name)
+    part = Part { area: patch.area, cells: patch.cells, infestation: ids[at] }
+    if parts.get(key) == part { continue }
+    parts.put(key, part)
+    altered.add(ids[at])
+  }
+
+  altered
 }
 
 fn end_other_infestations(edit state: State, ids: [Id], sources: [List<Id>]) {

@@ -3,11 +3,30 @@ import ./grid { Plot }
 import ./ground { Ground }
 import ./rejection { Rejection }
 import ./restitching
-import ./state { District, patch_of, State }
-import ./surveys { Load, Patch, region_quota, Survey }
+import ./saved_map { belongs, has_distinct_keys, has_patch }
+import ./state { District, parts_of, patch_of, State }
+import ./surveys { Load, Name, Patch, region_quota, Survey }
 
 // If this fails, the state is left half changed, and has to be discarded. The store does that.
 pub fn submit(edit state: State, survey: Survey) {
+  // A confirmed survey is saved whole, and every other district's is as it was.
+  claim if succeeds {
+    state.districts.row(survey.district) is some(saved)
+      and saved.revision == survey.revision
+      and is_permutation(saved.plots, survey.plots)
+  }
+
+  claim if succeeds {
+    every patch: Patch {
+      has_patch(state.parts, patch)
+        == belongs(patch, old state.parts, survey.district, survey.patches)
+    }
+  }
+
+  claim every other: Name {
+    other == survey.district or state.districts.row(other) == (old state.districts).row(other)
+  }
+
   patches = survey.patches.sorted_by(patch => patch.name[..])
 
   // A district that got no reply sends its survey again.
@@ -22,8 +41,13 @@ pub fn submit(edit state: State, survey: Survey) {
   restitching.restitch(edit state, survey.district, patches, surveyed)
 }
 
-// The patches are sorted by name.
 fn check_patches(patches: [Patch], own_ground: Ground) {
+  proved require every j in 0..patches.size {
+    every i in 0..j { patches[i].name <= patches[j].name }
+  }
+
+  claim if succeeds { has_distinct_keys(patches) }
+
   for at, patch in patches {
     if at > 0 and patches[at - 1].name == patch.name { fail Rejection.duplicate(patch.name) }
     for cell in patch.cells {
@@ -49,11 +73,22 @@ fn ground_of(plots: [Plot]) -> Ground {
 }
 
 fn is_saved(state: State, survey: Survey, patches: [Patch]) -> Bool {
+  claim if result {
+    state.districts.row(survey.district) is some(saved)
+      and saved.revision == survey.revision
+      and is_permutation(saved.plots, survey.plots)
+  }
+
+  claim if result {
+    every patch: Patch {
+      patches.has(patch) == (patch.district == survey.district and has_patch(state.parts, patch))
+    }
+  }
+
   saved = state.districts.get(survey.district) else return false
   saved.revision == survey.revision
     and in_grid_order(saved.plots) == in_grid_order(survey.plots)
-    and state.parts.all().under(survey.district).map(row => patch_of(row.key(), row.value()))
-      == patches
+    and parts_of(state.parts, survey.district).map(((key, part)) => patch_of(key, part)) == patches
 }
 
 // A survey's lines may come in any order. Saved plots don't overlap, so no two of them tie.

@@ -19,6 +19,8 @@ pub PartIndexes is store.Indexes<PatchKey, Part> {
   fn add_keys(edit self, _key: PatchKey, part: Part) { @infestation.add(part.infestation) }
 }
 
+pub type Parts = store.Table<PatchKey, Part, store.InMemory, PartIndexes>
+
 // An infestation's parents are those that merged or split to make it. `change` is the number of its
 // latest change.
 pub data Live { summary: Summary, parents: List<Id>, change: Int }
@@ -73,4 +75,16 @@ pub fn State.revision(self, district: Name) -> Int { @districts.get(district)?.r
 
 pub fn patch_of(key: PatchKey, part: Part) -> Patch {
   Patch { district: key.0, name: key.1, area: part.area, cells: part.cells }
+}
+
+// A district's parts, in the order of their names.
+pub fn parts_of(parts: Parts, district: Name) -> List<(PatchKey, Part)> {
+  claim every (key, part) in result { key.0 == district and parts.row(key) == part }
+  claim every key: PatchKey {
+    if key.0 == district and parts.row(key) is not none {
+      any row in result { row.0 == key }
+    }
+  }
+
+  parts.all().under(district).to_list()
 }

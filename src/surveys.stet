@@ -19,6 +19,8 @@ pub data Patch { district: Name, name: Name, area: Area, cells: List<Cell> }
 // A patch is known by its district, and the name that the district gave it.
 pub type PatchKey = (Name, Name)
 
+pub spec fn Patch.key(self) -> PatchKey { (@district, @name) }
+
 // How much room some surveys take. A plot takes one row for each cell of its height.
 pub data Load { rows: Int = 0, patches: Int = 0, cells: Int = 0 }
 
