@@ -9,10 +9,10 @@ pub spec fn connected(patches: [Patch], a: Int, b: Int) -> Bool {
   any chain: Chain { joins(chain, patches, a, b) }
 }
 
-spec data Chain { links: List<Int> }
+pub spec data Chain { links: List<Int> }
 
 // The chain runs from a to b, and each of its patches touches the next.
-spec fn joins(chain: Chain, patches: [Patch], a: Int, b: Int) -> Bool {
+pub spec fn joins(chain: Chain, patches: [Patch], a: Int, b: Int) -> Bool {
   links = chain.links
   links.size > 0
     and links[0] == a

@@ -2,7 +2,7 @@
 import ./ground { Ground }
 import ./lineage { Id, Origins }
 import ./rejection { Rejection }
-import ./saved_map { belongs, has_distinct_keys, has_patch }
+import ./saved_map { belongs, has_distinct_keys, has_patch, is_ground_of, is_stitched, lists }
 import ./state { Ended, Live, Part, Parts, parts_of, patch_of, State }
 import ./stitching { Stitched, Summary }
 import ./surveys { Name, Patch, PatchKey }
@@ -13,7 +13,9 @@ data Region { patches: List<Patch> = [], origins: List<List<Id>> = [] }
 pub fn restitch(edit state: State, district: Name, revised: [Patch], surveyed: Ground) {
   proved require has_distinct_keys(revised)
     and every patch in revised { patch.district == district }
+  proved require is_ground_of(surveyed, state.districts)
   claim identical(state.districts, old state.districts)
+  claim if succeeds { is_stitched(state) }
   claim if succeeds {
     every patch: Patch {
       has_patch(state.parts, patch) == belongs(patch, old state.parts, district, revised)
@@ -35,12 +37,15 @@ pub fn restitch(edit state: State, district: Name, revised: [Patch], surveyed: G
 
   // Endings come first, so that callers hear of a parent before its children.
   end_other_infestations(edit state, ids, sources)
-  for at, summary in stitched.summaries {
-    id = ids[at]
-    if altered.has(id) or state.live.get(id)?.summary != summary {
-      save_live(edit state, id, summary, sources[at])
-    }
+  save_summaries(edit state, ids, stitched.summaries, sources, altered)
+
+  prove every key: PatchKey {
+    if state.parts.row(key) is some(part) { region.patches.has(saved_map.as_patch(key, part)) }
   }
+
+  prove lists(region.patches, state.parts)
+  proof saved_map.identities_carry_over(state.parts, region.patches, stitched.labels, ids)
+  proof saved_map.summaries_carry_over(state, region.patches, stitched, ids, surveyed)
 }
 
 fn revised_region(parts: Parts, district: Name, revised: [Patch]) -> Region {
@@ -149,14 +154,48 @@ fn save_parts(edit parts: Parts, patches: [Patch], ids: [Id]) -> Set<Id> {
 }
 
 fn end_other_infestations(edit state: State, ids: [Id], sources: [List<Id>]) {
+  claim every id: Id { state.live.row(id) is none or ids.has(id) }
+  claim identical(state.parts, old state.parts) and identical(state.districts, old state.districts)
+
   kept = Set.of(ids)
   heirs = lineage.heirs_of(sources)
-  for (id, live) in state.live.all().to_list() {
+  earlier = state.live.all().to_list()
+  for done, (id, live) in earlier {
+    invariant every other: Id {
+      state.live.row(other) is none
+        or kept.has(other)
+        or any at in done..earlier.size { earlier[at].0 == other }
+    }
+
     if kept.has(id) { continue }
     children = if heirs.get(id) is some(indexes) { indexes.map(at => ids[at]) } else { [] }
     state.ended.insert(id, Ended { parents: live.parents, children })
     state.live.remove(id)
     _ = announce(edit state, id, live.change)
+  }
+}
+
+// Saves the infestations whose summaries are new, and those whose parts were `altered`.
+fn save_summaries(
+  edit state: State,
+  ids: [Id],
+  summaries: [Summary],
+  sources: [List<Id>],
+  altered: Set<Id>,
+) {
+  proved require ids.size == summaries.size and every j in 0..ids.size {
+    every i in 0..j { ids[i] != ids[j] }
+  }
+
+  proved require every id: Id { state.live.row(id) is none or ids.has(id) }
+  claim saved_map.are_live(state.live, ids, summaries)
+  claim identical(state.parts, old state.parts) and identical(state.districts, old state.districts)
+
+  for at, summary in summaries {
+    id = ids[at]
+    if altered.has(id) or state.live.get(id)?.summary != summary {
+      save_live(edit state, id, summary, sources[at])
+    }
   }
 }
 

@@ -3,12 +3,18 @@ import ./grid { Plot }
 import ./ground { Ground }
 import ./rejection { Rejection }
 import ./restitching
-import ./saved_map { belongs, has_distinct_keys, has_patch }
-import ./state { District, parts_of, patch_of, State }
+import ./saved_map { belongs, has_distinct_keys, has_patch, is_ground_of, is_stitched }
+import ./state { District, Districts, parts_of, patch_of, State }
 import ./surveys { Load, Name, Patch, region_quota, Survey }
 
 // If this fails, the state is left half changed, and has to be discarded. The store does that.
 pub fn submit(edit state: State, survey: Survey) {
+  // A new revision stitches the map afresh, whatever was saved before.
+  claim if succeeds
+      and (is_stitched(old state) or survey.revision != (old state).revision(survey.district)) {
+    is_stitched(state)
+  }
+
   // A confirmed survey is saved whole, and every other district's is as it was.
   claim if succeeds {
     state.districts.row(survey.district) is some(saved)
@@ -37,7 +43,7 @@ pub fn submit(edit state: State, survey: Survey) {
 
   check_patches(patches, ground_of(survey.plots))
   state.districts.put(survey.district, district_of(survey))
-  surveyed = region_ground(state.districts.all().values())
+  surveyed = region_ground(state.districts)
   restitching.restitch(edit state, survey.district, patches, surveyed)
 }
 
@@ -60,7 +66,10 @@ fn district_of(survey: Survey) -> District {
   District { revision: survey.revision, plots: survey.plots, load: survey.load }
 }
 
-fn region_ground(districts: [District]) -> Ground {
+fn region_ground(saved: Districts) -> Ground {
+  claim if succeeds { is_ground_of(result, saved) }
+
+  districts = saved.all().values()
   var load = Load {}
   for district in districts { load = load.plus(district.load) }
   if not load.fits(region_quota) { fail Rejection.region_full }

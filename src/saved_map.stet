@@ -1,5 +1,12 @@
 // The words in which claims describe the saved tables. None of this runs.
-import ./state { Parts }
+part proofs/saved_map
+
+import ./chains { Chain, connected, joins }
+import ./grid { Cell }
+import ./ground { Ground }
+import ./lineage { Id }
+import ./state { Districts, Lives, Part, Parts, State }
+import ./stitching { describes, labeled, leads, share, Stitched, Summary }
 import ./surveys { Name, Patch, PatchKey }
 
 pub spec fn has_patch(parts: Parts, patch: Patch) -> Bool {
@@ -15,4 +22,96 @@ pub spec fn has_distinct_keys(patches: [Patch]) -> Bool {
   every j in 0..patches.size {
     every i in 0..j { patches[i].key() != patches[j].key() }
   }
+}
+
+// The saved identities and summaries agree with the saved patches and ground.
+pub spec fn is_stitched(state: State) -> Bool {
+  has_exact_identities(state.parts)
+    and has_exact_summaries(state.live, state.parts, state.districts)
+}
+
+pub proof fn new_map_is_stitched() { claim is_stitched(State {}) }
+
+// No district's patch is saved as contained, when it or one that it's connected to may go on into
+// ground that's in no saved survey.
+pub proof fn never_wrongly_contained(state: State, mine: PatchKey, other: PatchKey) {
+  require is_stitched(state) and are_linked(state.parts, mine, other)
+  claim if state.parts.row(mine) is some(own)
+      and state.parts.row(other) is some(far)
+      and borders_unsurveyed(far.cells, state.districts) {
+    state.live.row(own.infestation) is some(live) and live.summary.status == :open
+  }
+}
+
+// Two saved parts share an identity exactly when a chain of touching ones connects them.
+pub spec fn has_exact_identities(parts: Parts) -> Bool {
+  every a: PatchKey {
+    every b: PatchKey {
+      if parts.row(a) is some(first) and parts.row(b) is some(second) {
+        (first.infestation == second.infestation) == are_linked(parts, a, b)
+      }
+    }
+  }
+}
+
+spec data Route { keys: List<PatchKey> }
+
+pub spec fn are_linked(parts: Parts, a: PatchKey, b: PatchKey) -> Bool {
+  any route: Route { runs(route, parts, a, b) }
+}
+
+// The route runs from a to b, and each of its parts touches the next.
+spec fn runs(route: Route, parts: Parts, a: PatchKey, b: PatchKey) -> Bool {
+  keys = route.keys
+  keys.size > 0
+    and keys[0] == a
+    and keys[keys.size - 1] == b
+    and every at in 1..keys.size { parts_touch(parts, keys[at - 1], keys[at]) }
+}
+
+spec fn parts_touch(parts: Parts, a: PatchKey, b: PatchKey) -> Bool {
+  parts.row(a) is some(first) and parts.row(b) is some(second) and any here in first.cells {
+    any there in second.cells { here.is_beside(there) }
+  }
+}
+
+// Every part is in a live infestation, and each of those has the summary of its parts.
+pub spec fn has_exact_summaries(lives: Lives, parts: Parts, districts: Districts) -> Bool {
+  (every key: PatchKey {
+    if parts.row(key) is some(part) { lives.row(part.infestation) is not none }
+  })
+    and every id: Id {
+      if lives.row(id) is some(live) { sums_up(live.summary, members(parts, id), districts) }
+    }
+}
+
+spec fn members(parts: Parts, id: Id) -> [Patch] {
+  parts.entries().filter(row => row.1.infestation == id).map(row => as_patch(row.0, row.1))
+}
+
+pub spec fn as_patch(key: PatchKey, part: Part) -> Patch {
+  Patch { district: key.0, name: key.1, area: part.area, cells: part.cells }
+}
+
+spec fn sums_up(summary: Summary, patches: [Patch], districts: Districts) -> Bool {
+  summary.area == patches.sum(patch => patch.area)
+    and (summary.status == :open)
+      == (any patch in patches { borders_unsurveyed(patch.cells, districts) })
+    and leads(summary.lead, patches)
+}
+
+pub spec fn borders_unsurveyed(cells: [Cell], districts: Districts) -> Bool {
+  any here in cells {
+    any there: Cell { here.is_beside(there) and not is_surveyed(there, districts) }
+  }
+}
+
+pub spec fn is_surveyed(cell: Cell, districts: Districts) -> Bool {
+  any name: Name {
+    districts.row(name) is some(district) and any plot in district.plots { plot.holds(cell) }
+  }
+}
+
+pub spec fn is_ground_of(surveyed: Ground, districts: Districts) -> Bool {
+  every cell: Cell { surveyed.holds(cell) == is_surveyed(cell, districts) }
 }

@@ -5,6 +5,7 @@ import server/saved_state
 import server/store
 import ./grid { Cell, Plot }
 import ./lineage { Id }
+import ./saved_map { is_stitched }
 import ./stitching { Summary }
 import ./surveys { Area, Load, Name, Patch, PatchKey }
 
@@ -19,14 +20,16 @@ pub PartIndexes is store.Indexes<PatchKey, Part> {
   fn add_keys(edit self, _key: PatchKey, part: Part) { @infestation.add(part.infestation) }
 }
 
-pub type Parts = store.Table<PatchKey, Part, store.InMemory, PartIndexes>
-
 // An infestation's parents are those that merged or split to make it. `change` is the number of its
 // latest change.
 pub data Live { summary: Summary, parents: List<Id>, change: Int }
 
 // An infestation that merged or split into its children. If it has none, its patches are gone.
 pub data Ended { parents: List<Id>, children: List<Id> }
+
+pub type Districts = store.Table<Name, District>
+pub type Parts = store.Table<PatchKey, Part, store.InMemory, PartIndexes>
+pub type Lives = store.Table<Id, Live>
 
 pub type State {
   pub districts: store.Table<Name, District> = store.Table(),
@@ -67,6 +70,11 @@ pub State is saved_state.Stored {
 
     guard_ancestry(before, after, edit tx)
     guard_changes(before, after, edit tx)
+
+    // This would take a second stitching to check, so it's proved of every change and never runs.
+    if not tx.skips_proof {
+      proved require if is_stitched(before) { is_stitched(after) }
+    }
   }
 }
 

@@ -80,12 +80,12 @@ pub spec fn is_exposed(patch: Patch, surveyed: Ground) -> Bool {
 }
 
 // The district has one of the parts, and no district has more of their area.
-spec fn leads(district: Name, parts: [Patch]) -> Bool {
+pub spec fn leads(district: Name, parts: [Patch]) -> Bool {
   (any part in parts { part.district == district })
     and every part in parts { share(part.district, parts) <= share(district, parts) }
 }
 
-spec fn share(district: Name, parts: [Patch]) -> Int {
+pub spec fn share(district: Name, parts: [Patch]) -> Int {
   parts.sum(part => if part.district == district { part.area } else { 0 })
 }
 

@@ -34,7 +34,7 @@ spec fn is_closed(patches: [Patch], labels: [Int], label: Int) -> Bool {
   }
 }
 
-proof fn connects(chain: Chain, patches: [Patch], a: Int, b: Int) {
+pub proof fn connects(chain: Chain, patches: [Patch], a: Int, b: Int) {
   require joins(chain, patches, a, b)
   claim connected(patches, a, b)
 }
