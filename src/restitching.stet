@@ -22,6 +22,10 @@ pub fn restitch(edit state: State, district: Name, revised: [Patch], surveyed: G
     }
   }
 
+  claim if fails reason {
+    reason is :shared_cell(cell) and saved_map.would_share(cell, old state.parts, district, revised)
+  }
+
   region = revised_region(state.parts, district, revised)
   stitched = stitching.stitch(region.patches, surveyed) catch e {
     fail Rejection.shared_cell(e.cell)

@@ -1,4 +1,5 @@
 // Takes a district's new survey into the map.
+import ./faults { is_fair, is_own_fault, is_region_fault }
 import ./grid { Plot }
 import ./ground { Ground }
 import ./rejection { Rejection }
@@ -33,6 +34,15 @@ pub fn submit(edit state: State, survey: Survey) {
     other == survey.district or state.districts.row(other) == (old state.districts).row(other)
   }
 
+  // A survey is only refused for a fault that it has, so one that has none is accepted.
+  claim if fails reason { is_fair(reason, survey, old state, state.districts) }
+  claim identical(state, old state)
+    or state.districts.row(survey.district)
+      == District { revision: survey.revision, plots: survey.plots, load: survey.load }
+
+  // A late copy of an older survey, or one that skips a revision, changes nothing.
+  claim survey.revision == (old state).revision(survey.district) + 1 or identical(state, old state)
+
   patches = survey.patches.sorted_by(patch => patch.name[..])
 
   // A district that got no reply sends its survey again.
@@ -41,19 +51,21 @@ pub fn submit(edit state: State, survey: Survey) {
   latest = state.revision(survey.district)
   if survey.revision != latest + 1 { fail Rejection.stale(latest) }
 
-  check_patches(patches, ground_of(survey.plots))
+  check_patches(patches, survey.plots)
   state.districts.put(survey.district, district_of(survey))
   surveyed = region_ground(state.districts)
   restitching.restitch(edit state, survey.district, patches, surveyed)
 }
 
-fn check_patches(patches: [Patch], own_ground: Ground) {
+fn check_patches(patches: [Patch], plots: [Plot]) {
   proved require every j in 0..patches.size {
     every i in 0..j { patches[i].name <= patches[j].name }
   }
 
   claim if succeeds { has_distinct_keys(patches) }
+  claim if fails reason { is_own_fault(reason, patches, plots) }
 
+  own_ground = ground_of(plots)
   for at, patch in patches {
     if at > 0 and patches[at - 1].name == patch.name { fail Rejection.duplicate(patch.name) }
     for cell in patch.cells {
@@ -68,13 +80,24 @@ fn district_of(survey: Survey) -> District {
 
 fn region_ground(saved: Districts) -> Ground {
   claim if succeeds { is_ground_of(result, saved) }
+  claim if fails reason { is_region_fault(reason, saved) }
 
   districts = saved.all().values()
-  var load = Load {}
-  for district in districts { load = load.plus(district.load) }
-  if not load.fits(region_quota) { fail Rejection.region_full }
+  prove districts == saved.entries().map(row => row.1)  // This is how the claims list them.
+  if not total_load(districts).fits(region_quota) { fail Rejection.region_full }
 
   ground_of(districts.flat_map(district => district.plots))
+}
+
+fn total_load(districts: [District]) -> Load {
+  claim result.rows == districts.sum(it => it.load.rows)
+  claim result.patches == districts.sum(it => it.load.patches)
+  claim result.cells == districts.sum(it => it.load.cells)
+
+  var load = Load {}
+  for district in districts { load = load.plus(district.load) }
+
+  load
 }
 
 fn ground_of(plots: [Plot]) -> Ground {

@@ -18,6 +18,19 @@ pub spec fn belongs(patch: Patch, before: Parts, district: Name, revised: [Patch
   if patch.district == district { revised.has(patch) } else { has_patch(before, patch) }
 }
 
+// Whether two of the patches that belong in the map both list this cell.
+pub spec fn would_share(cell: Cell, before: Parts, district: Name, revised: [Patch]) -> Bool {
+  any a: Patch {
+    any b: Patch {
+      a.key() != b.key()
+        and a.cells.has(cell)
+        and b.cells.has(cell)
+        and belongs(a, before, district, revised)
+        and belongs(b, before, district, revised)
+    }
+  }
+}
+
 pub spec fn has_distinct_keys(patches: [Patch]) -> Bool {
   every j in 0..patches.size {
     every i in 0..j { patches[i].key() != patches[j].key() }

@@ -37,6 +37,11 @@ pub fn handle_connection(edit connection: listener.Connection, tokens: config.To
 }
 
 fn serve(edit connection: listener.Connection, tokens: config.Tokens) {
+  // A connection only files surveys for the district that signed in on it.
+  claim before save(survey) {
+    last sign_in returned signed_in and survey.district == signed_in
+  }
+
   district = sign_in(edit connection, tokens)
   connection.send("OK {district}\n")
   loop {

@@ -1,0 +1,42 @@
+// What each refusal of a survey means, for claims. None of this runs.
+import ./grid { Plot }
+import ./ground { plots_holding }
+import ./rejection { Rejection }
+import ./saved_map
+import ./state { Districts, State }
+import ./surveys { Patch, Survey }
+
+// Whether a survey has the fault that it's refused for. `proposed` is the districts with it among
+// them.
+pub spec fn is_fair(reason: Rejection, survey: Survey, before: State, proposed: Districts) -> Bool {
+  match reason {
+    :stale(latest) => latest == before.revision(survey.district) and survey.revision != latest + 1
+    :overlap(_) =>
+      is_own_fault(reason, survey.patches, survey.plots) or is_region_fault(reason, proposed)
+    :region_full => is_region_fault(reason, proposed)
+    :duplicate(_) | :outside(_) => is_own_fault(reason, survey.patches, survey.plots)
+    :shared_cell(cell) => saved_map.would_share(cell, before.parts, survey.district, survey.patches)
+    else => false
+  }
+}
+
+pub spec fn is_own_fault(reason: Rejection, patches: [Patch], plots: [Plot]) -> Bool {
+  match reason {
+    :overlap(cell) => plots_holding(plots, cell) > 1
+    :duplicate(name) => patches.count(patch => patch.name == name) > 1
+    :outside(cell) => (any patch in patches { patch.cells.has(cell) })
+      and not any plot in plots { plot.holds(cell) }
+    else => false
+  }
+}
+
+pub spec fn is_region_fault(reason: Rejection, districts: Districts) -> Bool {
+  all = districts.entries().map(row => row.1)
+  match reason {
+    :overlap(cell) => plots_holding(all.flat_map(district => district.plots), cell) > 1
+    :region_full => all.sum(it => it.load.rows) > 1_000_000
+      or all.sum(it => it.load.patches) > 200_000
+      or all.sum(it => it.load.cells) > 1_000_000
+    else => false
+  }
+}
