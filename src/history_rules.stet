@@ -4,7 +4,8 @@ part of state
 
 fn guard_ancestry(before: State, after: State, edit tx: saved_state.Tx) {
   counts_up = after.last_id >= before.last_id and after.last_change >= before.last_change
-  tx.guard_rule("the last identity and the last change never go down", counts_up)
+  kept_counts_up = tx.keeps_rule("the last identity and the last change never go down", counts_up)
+  proved require kept_counts_up
 
   keeps_ancestry = after.live.all_changes(before.live, (id, was, now) => {
     earlier = was else return before.last_id < id <= after.last_id
@@ -14,7 +15,9 @@ fn guard_ancestry(before: State, after: State, edit tx: saved_state.Tx) {
   tx.guard_rule("an identity is given out once, and keeps its parents", keeps_ancestry)
 
   history_is_fixed = after.ended.all_old_rows(before.ended, _ => false)
-  tx.guard_rule("an infestation that has ended never changes", history_is_fixed)
+  kept_history_is_fixed =
+    tx.keeps_rule("an infestation that has ended never changes", history_is_fixed)
+  proved require kept_history_is_fixed
 
   was_live = after.ended.all_changes(
     before.ended,
@@ -45,7 +48,8 @@ fn guard_changes(before: State, after: State, edit tx: saved_state.Tx) {
     now is none or before.last_change < number <= after.last_change
   })
 
-  tx.guard_rule("a change is announced under a new number", is_appended)
+  kept_is_appended = tx.keeps_rule("a change is announced under a new number", is_appended)
+  proved require kept_is_appended
 
   is_announced = after.live.all_changes(before.live, (id, _, now) => {
     live = now else return true

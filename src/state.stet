@@ -56,7 +56,8 @@ pub State is saved_state.Stored {
       before.districts,
       (name, _, _) => after.revision(name) == before.revision(name) + 1,
     )
-    tx.guard_rule("a survey is only replaced by the next revision", in_order)
+    kept_in_order = tx.keeps_rule("a survey is only replaced by the next revision", in_order)
+    proved require kept_in_order
 
     areas_add_up = after.parts.totals_match(
       before.parts,
