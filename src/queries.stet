@@ -2,7 +2,7 @@
 import ./lineage { Id }
 import ./protocol { Query }
 import ./rejection { Rejection }
-import ./state { State }
+import ./state { Live, State }
 import ./surveys { Name, PatchKey }
 
 // Some lines of a reply, and the query whose reply is the rest of it.
@@ -10,6 +10,13 @@ pub data Piece { lines: Text, rest: Query? = none }
 
 // A piece ends with the line that brings it to `piece_size` bytes.
 pub fn answer(state: State, caller: Name, query: Query, piece_size: Size) -> Piece {
+  // FIND reports a patch's saved identity and summary.
+  claim if query is :find(district, patch)
+      and state.parts.row((district, patch)) is some(part)
+      and state.live.row(part.infestation) is some(live) {
+    succeeds and result.rest is none and result.lines == "OK {reported(part.infestation, live)}\n"
+  }
+
   match query {
     :revision => Piece { lines: "OK {state.revision(caller)}\n" }
     :find(district, patch) => {
@@ -21,6 +28,13 @@ pub fn answer(state: State, caller: Name, query: Query, piece_size: Size) -> Pie
     :ancestry(ids) => list_ancestry(state, ids, piece_size)
     :changes(after) => list_changes(state, after, piece_size)
   }
+}
+
+// README.md's form for a live infestation. Only claims use this, to check `describe`.
+fn reported(id: Id, live: Live) -> Text {
+  status = if live.summary.status == :open { "open" } else { "contained" }
+  (area, lead) = (live.summary.area, live.summary.lead)
+  "{id} {status} area={area} lead={lead} parents={id_list(live.parents)}"
 }
 
 fn show(state: State, id: Id) -> Piece { Piece { lines: "OK {describe(state, id)}\n" } }
@@ -71,6 +85,8 @@ fn list_changes(state: State, after: Int, piece_size: Size) -> Piece {
 }
 
 fn describe(state: State, id: Id) -> Text {
+  claim if state.live.row(id) is some(saved) { succeeds and result == reported(id, saved) }
+
   if state.live.get(id) is some(live) {
     (summary, parents) = (live.summary, id_list(live.parents))
     return "{id} {summary.status.name} area={summary.area} lead={summary.lead} parents={parents}"
