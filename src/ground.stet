@@ -61,10 +61,6 @@ fn strips_of(plots: [Plot]) -> List<Strip> {
 
   var strips = List<Strip>()
   for at, plot in plots {
-    invariant every cell: Cell {
-      strips_holding(strips, cell) == plots_holding(plots[..at], cell)
-    }
-
     for y in plot.low.y..plot.high.y + 1 {
       invariant every cell: Cell {
         strips_holding(strips, cell)

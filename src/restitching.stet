@@ -62,7 +62,6 @@ fn revised_region(parts: Parts, district: Name, revised: [Patch]) -> Region {
 
   var region = Region {}, replaced = Origins()
   for row in parts.all() {
-    invariant has_distinct_keys(region.patches)
     invariant every patch: Patch {
       region.patches.has(patch)
         == (patch.district != district

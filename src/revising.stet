@@ -34,7 +34,8 @@ pub fn submit(edit state: State, survey: Survey) {
     other == survey.district or state.districts.row(other) == (old state.districts).row(other)
   }
 
-  // A survey is only refused for a fault that it has, so one that has none is accepted.
+  // A survey is only refused for a fault that it has. The second claim says which region the first
+  // one judges. That a repeat isn't called stale is only tested.
   claim if fails reason { is_fair(reason, survey, old state, state.districts) }
   claim identical(state, old state)
     or state.districts.row(survey.district)
@@ -57,6 +58,7 @@ pub fn submit(edit state: State, survey: Survey) {
   restitching.restitch(edit state, survey.district, patches, surveyed)
 }
 
+// The patches are sorted by name.
 fn check_patches(patches: [Patch], plots: [Plot]) {
   proved require every j in 0..patches.size {
     every i in 0..j { patches[i].name <= patches[j].name }

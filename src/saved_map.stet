@@ -6,7 +6,7 @@ import ./grid { Cell }
 import ./ground { Ground }
 import ./lineage { Id }
 import ./state { Districts, Lives, Part, Parts, State }
-import ./stitching { describes, labeled, leads, share, Stitched, Summary }
+import ./stitching { describes, labeled, leads, Stitched, Summary }
 import ./surveys { Name, Patch, PatchKey }
 
 pub spec fn has_patch(parts: Parts, patch: Patch) -> Bool {

@@ -84,15 +84,7 @@ proof fn same_members(a: [Patch], b: [Patch]) {
   require every patch: Patch { a.has(patch) == b.has(patch) }
   claim is_permutation(a, b)
 
-  prove every patch: Patch { a.count_of(patch) == b.count_of(patch) } by {
-    listed_once(a, patch)
-    listed_once(b, patch)
-  }
-}
-
-proof fn listed_once(patches: [Patch], patch: Patch) {
-  require has_distinct_keys(patches)
-  claim patches.count_of(patch) == if patches.has(patch) { 1 } else { 0 }
+  prove every patch: Patch { a.count_of(patch) == b.count_of(patch) }
 }
 
 proof fn members_are_saved(parts: Parts, id: Id) {
@@ -127,9 +119,6 @@ proof fn order_is_ignored(
     and describes(summary, a, surveyed)
     and is_ground_of(surveyed, districts)
   claim sums_up(summary, b, districts)
-
-  permutation_has_same_items(a, b)
-  prove every district: Name { share(district, a) == share(district, b) }
 }
 
 proof fn members_are_labeled(parts: Parts, patches: [Patch], labels: [Int], ids: [Id], label: Int) {
