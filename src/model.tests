@@ -114,10 +114,15 @@ fn number_in(line: Str) -> Int { line.words().get(1)?.to_int() else panic("no nu
 // A caller who knows only what CHANGES has told it.
 data Collector { descriptions: Map<Int, Text> = Map(), after: Int = 0 }
 
-fn Collector.collect(edit self, changes: Str) {
+// It has to hear that a parent has ended before it hears of a child.
+fn Collector.collect(edit self, changes: Str, history: History) {
   for line in changes.lines() {
     @after = number_in(line)
     change = line.strip_prefix("CHANGE ") else continue
+    for parent in history.parents[number_in(change)] {
+      expect @descriptions.get(parent) == history.descriptions[parent]
+    }
+
     @descriptions[number_in(change)] = change.trim_prefix("{@after} ")
   }
 }
@@ -159,7 +164,7 @@ pub fn check_history<E>(seed: u64, ask: fn(Name, Str) -> Text fails E) -> Set<Te
     }
 
     if rng.below(2) == 0 {
-      collector.collect(ask("west", "CHANGES {collector.after}"))
+      collector.collect(ask("west", "CHANGES {collector.after}"), history)
       expect collector.descriptions == history.descriptions
     }
   }

@@ -80,7 +80,11 @@ pub State is saved_state.Stored {
 }
 
 // The revision of a district's latest survey, or 0 if it hasn't sent one.
-pub fn State.revision(self, district: Name) -> Int { @districts.get(district)?.revision else 0 }
+pub fn State.revision(self, district: Name) -> Int {
+  claim result == if @districts.row(district) is some(saved) { saved.revision } else { 0 }
+
+  @districts.get(district)?.revision else 0
+}
 
 pub fn patch_of(key: PatchKey, part: Part) -> Patch {
   Patch { district: key.0, name: key.1, area: part.area, cells: part.cells }
