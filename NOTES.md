@@ -38,5 +38,7 @@
 - An infestation is listed in the changes when any of its parts changes, even if its own line doesn't.
 - Ended infestations are kept for good, without their parts or areas.
 - Ground belongs to the district that surveyed it first, until that district's survey leaves it out.
+- A repeat of the latest survey is confirmed whatever order its lines are in. Within a line, the
+  cells have to be listed as they were, or it's stale.
 - A survey never expires, and stays even if its district's token is removed.
 - Any district may read any infestation.
