@@ -134,9 +134,11 @@ proof fn members_are_labeled(parts: Parts, patches: [Patch], labels: [Int], ids:
 
 // The live infestations are just those in `ids`, and have these summaries.
 pub spec fn are_live(lives: Lives, ids: [Id], summaries: [Summary]) -> Bool {
-  ids.size == summaries.size
-    and (every at, id in ids { lives.row(id)?.summary == summaries[at] })
-    and every id: Id { lives.row(id) is none or ids.has(id) }
+  ids.size == summaries.size and every id: Id {
+    (lives.row(id) is none or ids.has(id)) and every at in 0..ids.size {
+      if ids[at] == id { lives.row(id)?.summary == summaries[at] }
+    }
+  }
 }
 
 pub proof fn summaries_carry_over(
