@@ -299,6 +299,35 @@ test "a full disk turns surveys away until there's room, and queries go on" {
   })
 }
 
+test "a survey whose sync fails is unconfirmed, and isn't confirmed until it's saved" {
+  with_server(() => {
+    sign_in("west", "west")
+    survey = survey_text("west", 1, ["ditch 30 9,5"])
+    set_disk_fault(:error)
+    expect send("west", survey) == "ERR unconfirmed"
+    expect send("west", survey) == "ERR try-later"
+
+    set_disk_fault(:ok)
+    scenarios.wait(20s)
+    expect send("west", survey) == "OK 1"
+  })
+}
+
+test "a repeat isn't confirmed while the first copy is still on its way to the disk" {
+  with_server(() => {
+    for connection in ["first", "repeat", "reader"] { sign_in(connection, "west") }
+    set_disk_fault(:slow(30s))
+    survey = survey_text("west", 1, ["ditch 30 9,5"])
+    for connection in ["first", "repeat"] { expect send(connection, survey) == "" }
+    expect send("reader", "REVISION") == "OK 0"
+
+    set_disk_fault(:ok)
+    for connection in ["first", "repeat"] {
+      expect write_bytes(connection, "", 50s).bytes().utf8_lossy() == "OK 1\n"
+    }
+  })
+}
+
 test "whatever fails, a merge is saved whole or not at all, and a confirmed one lasts" {
   apart = """
     CHANGE 1 1 open area=30 lead=west parents=-
