@@ -148,6 +148,16 @@ test "a revision can be sent again with its lines in another order" {
   })
 }
 
+test "a revision can be sent again with a patch's cells listed another way, but not with others" {
+  with_server(() => {
+    sign_in("west", "west")
+    for cells in ["9,1 9,2", "9,2 9,1", "9,1 9,2 9,1"] { file_survey("west", 1, ["a 5 {cells}"]) }
+    for cells in ["9,1", "9,1 9,1", "9,1 9,2 9,3"] {
+      expect send("west", survey_text("west", 1, ["a 5 {cells}"])) == "ERR stale 1"
+    }
+  })
+}
+
 // West's ground ends at x = 9, and east's begins at x = 10.
 fn survey_text(district: Str, revision: Int, patches: [Str]) -> Text {
   ground = if district == "west" { "0,0 9,9" } else { "10,0 19,9" }
