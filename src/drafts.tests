@@ -60,9 +60,16 @@ pub fn Draft.spoil(edit self, edit rng: random.Rng) {
   }
 }
 
-// The lines are in a new order each time.
+// The same survey is written a new way each time: its lines and cells are in any order, a cell may
+// be listed twice, and the spacing varies.
 pub fn Draft.request(self, edit rng: random.Rng) -> Text {
-  var lines = @lines()
+  var written = copy self
+  for edit patch in written.patches {
+    if rng.below(4) == 0 and rng.choice(patch.cells) is some(cell) { patch.cells.push(cell) }
+    rng.shuffle(edit patch.cells)
+  }
+
+  var lines = written.lines().map(line => line.replace(" ", " ".repeat(1 + rng.below(2))))
   rng.shuffle(edit lines)
   "SURVEY {@revision}\n{lines.join("")}END"
 }
