@@ -36,9 +36,10 @@
 - One whose patches are all gone ends with no children, whether they were cleared or their ground
   was withdrawn. If they're reported again, by any district, they don't descend from it.
 - An infestation is listed in the changes when any of its parts changes, even if its own line doesn't.
+  A new revision that lists a patch's cells in another order counts as changing it.
 - Ended infestations are kept for good, without their parts or areas.
 - Ground belongs to the district that surveyed it first, until that district's survey leaves it out.
-- A repeat of the latest survey is confirmed whatever order its lines are in. Within a line, the
-  cells have to be listed as they were, or it's stale.
+- A repeat of the latest survey is confirmed whatever order its lines and cells are in. It has to
+  have the same rectangles: the same ground cut up another way is stale.
 - A survey never expires, and stays even if its district's token is removed.
 - Any district may read any infestation.

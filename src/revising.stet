@@ -4,9 +4,11 @@ import ./grid { Plot }
 import ./ground { Ground }
 import ./rejection { Rejection }
 import ./restitching
-import ./saved_map { belongs, has_distinct_keys, has_patch, is_ground_of, is_stitched }
-import ./state { District, Districts, parts_of, patch_of, State }
-import ./surveys { Load, Name, Patch, region_quota, Survey }
+import ./saved_map {
+  belongs, has_distinct_keys, has_patch, has_same_patches, is_ground_of, is_stitched,
+}
+import ./state { District, Districts, Part, parts_of, State }
+import ./surveys { Load, Name, Patch, PatchKey, region_quota, Survey }
 
 // If this fails, the state is left half changed, and has to be discarded. The store does that.
 pub fn submit(edit state: State, survey: Survey) {
@@ -24,6 +26,10 @@ pub fn submit(edit state: State, survey: Survey) {
   }
 
   claim if succeeds {
+    has_same_patches(state.parts, survey.district, survey.patches)
+  }
+
+  claim if succeeds and survey.revision != (old state).revision(survey.district) {
     every patch: Patch {
       has_patch(state.parts, patch)
         == belongs(patch, old state.parts, survey.district, survey.patches)
@@ -56,6 +62,12 @@ pub fn submit(edit state: State, survey: Survey) {
   state.districts.put(survey.district, district_of(survey))
   surveyed = region_ground(state.districts)
   restitching.restitch(edit state, survey.district, patches, surveyed)
+
+  prove every key: PatchKey {
+    if key.0 == survey.district and state.parts.row(key) is some(part) {
+      survey.patches.has(saved_map.as_patch(key, part))
+    }
+  }
 }
 
 // The patches are sorted by name.
@@ -113,16 +125,31 @@ fn is_saved(state: State, survey: Survey, patches: [Patch]) -> Bool {
       and is_permutation(saved.plots, survey.plots)
   }
 
-  claim if result {
-    every patch: Patch {
-      patches.has(patch) == (patch.district == survey.district and has_patch(state.parts, patch))
-    }
-  }
+  claim if result { has_same_patches(state.parts, survey.district, patches) }
 
   saved = state.districts.get(survey.district) else return false
   saved.revision == survey.revision
     and in_grid_order(saved.plots) == in_grid_order(survey.plots)
-    and parts_of(state.parts, survey.district).map(((key, part)) => patch_of(key, part)) == patches
+    and are_same_patches(parts_of(state.parts, survey.district), patches)
+}
+
+// Both lists are sorted by name. A patch's cells may come in any order, and more than once.
+fn are_same_patches(saved: [(PatchKey, Part)], patches: [Patch]) -> Bool {
+  claim result
+    == (saved.size == patches.size and every at, patch in patches {
+      saved[at].0 == patch.key() and saved_map.is_same_patch(saved[at].1, patch)
+    })
+
+  if saved.size != patches.size { return false }
+  for at, (key, part) in saved {
+    patch = patches[at]
+    is_same = key == (patch.district, patch.name)
+      and part.area == patch.area
+      and Set.of(part.cells) == Set.of(patch.cells)
+    if not is_same { return false }
+  }
+
+  true
 }
 
 // A survey's lines may come in any order. Saved plots don't overlap, so no two of them tie.

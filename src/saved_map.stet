@@ -13,6 +13,20 @@ pub spec fn has_patch(parts: Parts, patch: Patch) -> Bool {
   parts.row(patch.key()) is some(part) and part.area == patch.area and part.cells == patch.cells
 }
 
+// The district's saved parts are just these patches, however their cells are listed.
+pub spec fn has_same_patches(parts: Parts, district: Name, patches: [Patch]) -> Bool {
+  (every patch in patches {
+    parts.row(patch.key()) is some(part) and is_same_patch(part, patch)
+  })
+    and every key: PatchKey {
+      key.0 != district or parts.row(key) is none or any patch in patches { patch.key() == key }
+    }
+}
+
+pub spec fn is_same_patch(part: Part, patch: Patch) -> Bool {
+  part.area == patch.area and every cell: Cell { part.cells.has(cell) == patch.cells.has(cell) }
+}
+
 // Whether the patch belongs in the map, once a district has replaced its own with `revised`.
 pub spec fn belongs(patch: Patch, before: Parts, district: Name, revised: [Patch]) -> Bool {
   if patch.district == district { revised.has(patch) } else { has_patch(before, patch) }
