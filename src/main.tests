@@ -130,6 +130,14 @@ test "a survey that contradicts itself is rejected whole" {
   })
 }
 
+test "a patch isn't called contained when its district has surveyed nothing" {
+  with_server(() => {
+    sign_in("west", "west")
+    expect send("west", "SURVEY 1\nPATCH ditch 30\nEND\nFIND west ditch")
+      == "ERR no-ground\nERR unknown"
+  })
+}
+
 test "a revision can only be sent again with the same patches" {
   with_server(() => {
     sign_in("west", "west")
