@@ -40,3 +40,10 @@ pub spec fn is_region_fault(reason: Rejection, districts: Districts) -> Bool {
     else => false
   }
 }
+
+// A patch is in some plot even if it lists no cells.
+pub spec fn can_lie_in(patch: Patch, plots: [Plot]) -> Bool {
+  plots.size > 0 and every cell in patch.cells {
+    any plot in plots { plot.holds(cell) }
+  }
+}

@@ -47,6 +47,12 @@ pub fn submit(edit state: State, survey: Survey) {
     or state.districts.row(survey.district)
       == District { revision: survey.revision, plots: survey.plots, load: survey.load }
 
+  // No survey is taken that puts a patch off its district's ground, where the patch could be called
+  // contained by land that nobody has looked at.
+  claim if succeeds and survey.revision != (old state).revision(survey.district) {
+    every patch in survey.patches { faults.can_lie_in(patch, survey.plots) }
+  }
+
   // A late copy of an older survey, or one that skips a revision, changes nothing.
   claim survey.revision == (old state).revision(survey.district) + 1 or identical(state, old state)
 
