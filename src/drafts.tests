@@ -50,12 +50,13 @@ fn random_plots(edit rng: random.Rng, left: Int) -> List<Plot> {
 pub fn Draft.spoil(edit self, edit rng: random.Rng) {
   anywhere = Cell { x: rng.below(7), y: rng.below(4) }
   extra = Patch { district: @district, name: "extra", area: 1, cells: [] }
-  match rng.below(6) {
+  match rng.below(7) {
     0 => @revision = rng.below(@revision + 3)
     1 => @plots.push(Plot { low: anywhere, high: anywhere })
     2 => @patches.push(Patch { ..extra, name: "p{rng.below(5)}" })
     3 => @patches.push(Patch { ..extra, cells: [anywhere] })
     4 => @patches.push(Patch { ..extra, cells: @listed_cells().last_items(1) })
+    5 => @plots.clear()
     else => if not @patches.is_empty() { @patches[0].area += 1 }
   }
 }
@@ -100,6 +101,8 @@ pub fn Draft.refusals(self, latest: Map<Name, Draft>) -> List<Text> {
   for name in @patches.map(patch => copy patch.name) {
     if @patches.count(it => it.name == name) > 1 { refusals.push("ERR duplicate {name}") }
   }
+
+  if @plots == [] and @patches != [] { refusals.push("ERR no-ground") }
 
   for cell in @listed_cells() {
     if times_covered(@plots, cell) == 0 { refusals.push("ERR outside {word(cell)}") }

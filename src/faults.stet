@@ -14,7 +14,7 @@ pub spec fn is_fair(reason: Rejection, survey: Survey, before: State, proposed: 
     :overlap(_) =>
       is_own_fault(reason, survey.patches, survey.plots) or is_region_fault(reason, proposed)
     :region_full => is_region_fault(reason, proposed)
-    :duplicate(_) | :outside(_) => is_own_fault(reason, survey.patches, survey.plots)
+    :duplicate(_) | :no_ground | :outside(_) => is_own_fault(reason, survey.patches, survey.plots)
     :shared_cell(cell) => saved_map.would_share(cell, before.parts, survey.district, survey.patches)
     else => false
   }
@@ -24,6 +24,7 @@ pub spec fn is_own_fault(reason: Rejection, patches: [Patch], plots: [Plot]) -> 
   match reason {
     :overlap(cell) => plots_holding(plots, cell) > 1
     :duplicate(name) => patches.count(patch => patch.name == name) > 1
+    :no_ground => patches.size > 0 and plots.size == 0
     :outside(cell) => (any patch in patches { patch.cells.has(cell) })
       and not any plot in plots { plot.holds(cell) }
     else => false

@@ -9,6 +9,7 @@ pub type Rejection =
   | stale(Int)         // The survey doesn't follow the district's latest revision, which is this.
   | overlap(Cell)      // The cell would be in two plots, of this district or of two.
   | duplicate(Name)    // Two of the survey's patches have this name.
+  | no_ground          // The survey has a patch, but no ground for it to be in.
   | outside(Cell)      // A patch lists this cell, which isn't in the survey's ground.
   | shared_cell(Cell)  // Two patches list this cell.
   | region_full        // The surveys together would be over the region's quota.
@@ -24,6 +25,7 @@ pub fn Rejection.reply(self) -> Text {
     :stale(revision) => "ERR stale {revision}\n"
     :overlap(cell) => "ERR overlap {cell.word()}\n"
     :duplicate(name) => "ERR duplicate {name}\n"
+    :no_ground => "ERR no-ground\n"
     :outside(cell) => "ERR outside {cell.word()}\n"
     :shared_cell(cell) => "ERR shared-cell {cell.word()}\n"
     :region_full => "ERR region-full\n"

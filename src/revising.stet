@@ -84,6 +84,11 @@ fn check_patches(patches: [Patch], plots: [Plot]) {
 
   claim if succeeds { has_distinct_keys(patches) }
   claim if fails reason { is_own_fault(reason, patches, plots) }
+  claim if succeeds {
+    every patch in patches { faults.can_lie_in(patch, plots) }
+  }
+
+  if plots.is_empty() and not patches.is_empty() { fail Rejection.no_ground }
 
   own_ground = ground_of(plots)
   for at, patch in patches {

@@ -52,8 +52,9 @@ test "after any surveys, every reply agrees with the model" (seed: u64) { _ = ch
 test "the random surveys get every kind of reply" {
   var kinds = Set<Text>()
   for seed in 0..10 { kinds.add_all(check_history(u64(seed))) }
-  expect kinds.keys().sorted()
-    == ["accepted", "duplicate", "outside", "overlap", "repeated", "shared-cell", "stale"]
+  expect kinds.keys().sorted() == [
+    "accepted", "duplicate", "no-ground", "outside", "overlap", "repeated", "shared-cell", "stale",
+  ]
 }
 
 test "the region can be filled, but not passed, by its rows, its patches or its cells alone" {

@@ -65,11 +65,11 @@ try:
         expect(district, survey(1, map(spoke, numbers)), "OK 1")
 
     expect(HUB, survey(1, [[(1, 4 * y + 1) for y in range(50_000)]]), "OK 1")
-    expect(HUB + 1, "SURVEY 1\nPATCH more 1\nEND", "ERR region-full")
     expect(HUB + 1, "SURVEY 1\nGROUND 0,0 0,0\nEND", "ERR region-full")
 
-    # One more cell, with the same rows and patches, in a survey that has room for it.
+    # Just one more patch, and then just one more cell, in a survey that has room for them.
     last = survey(2, map(spoke, range(190_000, SPOKES))).removesuffix("\nEND")
+    expect(HUB - 1, f"{last}\nPATCH more 1\nEND", "ERR region-full")
     expect(HUB - 1, f"{last} {last.split()[-1]}\nEND", "ERR region-full")
 
     whole = SPOKES + 1
