@@ -1,0 +1,50 @@
+#!/usr/bin/env python3
+"""Runs the built server with little memory, which a simulation can't do."""
+import contextlib
+import os
+import socket
+import subprocess
+
+PORT = int(os.environ["PORT"])
+
+
+@contextlib.contextmanager
+def server(megabytes):
+    tokens = ",".join(f"d{district}:secret-token-of-d{district}" for district in range(20))
+    process = subprocess.Popen(
+        [os.environ["PROGRAM"], "--listen", f"127.0.0.1:{PORT}", "--data", f"data-{megabytes}"],
+        env={**os.environ, "DISTRICT_TOKENS": tokens, "STET_MEMORY": f"{megabytes}M"},
+        stdout=subprocess.PIPE,
+    )
+    try:
+        assert process.stdout.readline().startswith(b"listening")
+        yield
+    finally:
+        process.kill()
+        process.wait()
+
+
+class Caller:
+    def __init__(self, district):
+        self.connection = socket.create_connection(("127.0.0.1", PORT), timeout=60)
+        self.replies = self.connection.makefile()
+        self.greeting = self.ask(f"AUTH secret-token-of-d{district}")
+
+    def ask(self, request):
+        self.connection.sendall(f"{request}\n".encode())
+        return self.replies.readline().strip()
+
+
+def one_district_cannot_take_every_connection():
+    with server(256):  # This has room for 16 connections.
+        crowd = []
+        while len(crowd) < 100 and (caller := Caller(0)).greeting == "OK d0":
+            crowd.append(caller)
+        assert caller.greeting == "ERR try-later", caller.greeting
+
+        other = Caller(1)
+        assert other.greeting == "OK d1", other.greeting
+        assert other.ask("SURVEY 1\nEND") == "OK 1"
+
+
+one_district_cannot_take_every_connection()
