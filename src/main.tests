@@ -1,4 +1,5 @@
 // These tests run the real main on a simulated network, disk and clock.
+import random
 import tasks
 import server/scenarios { checkpoint, power_loss, send_sigterm, set_disk_fault, start, write_bytes }
 import ./drafts
@@ -57,6 +58,40 @@ test "a bad line closes the connection, and the lines after it aren't run" {
     expect_closed("c", "x".repeat(2_000), "ERR too-large")
     expect send("d", "REVISION") == "OK 0"
   })
+}
+
+test "a district gets in exactly when it has under eight connections, however others ended" (
+  seed: u64,
+) {
+  with_server(() => {
+    var rng = random.new(seed), open = Map<Text, List<Text>>()
+    for step in 0..30 {
+      district = if rng.below(4) == 0 { "east" } else { "west" }
+      edit own = open.get_or_insert(district, [])
+      if rng.below(5) == 0 and own.pop() is some(connection) {
+        end_somehow(connection, edit rng)
+      } else if own.size < 8 {
+        sign_in("{step}", district)
+        own.push("{step}")
+      } else {
+        expect_closed("{step}", "AUTH secret-token-of-{district}\nREVISION", "ERR try-later")
+      }
+    }
+  })
+}
+
+fn end_somehow(connection: Str, edit rng: random.Rng) {
+  match rng.below(4) {
+    0 => expect_closed(connection, "HELLO", "ERR syntax")
+    1 => expect_closed(connection, "x".repeat(2_000), "ERR too-large")
+    2 => {
+      _ = write_bytes(connection, "SURVEY 1\nGROU", 100ms)
+      scenarios.close(connection)
+    }
+    else => scenarios.close(connection)
+  }
+
+  scenarios.wait(100ms)  // for the server to hear of it
 }
 
 test "a shutdown doesn't wait for an idle client" {
