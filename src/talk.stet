@@ -7,6 +7,7 @@ import server/auth_throttle
 import server/config
 import server/listener
 import server/rules
+import server/slots
 import server/store
 import ./protocol { Query }
 import ./queries { Piece }
@@ -23,6 +24,10 @@ const piece_size = 64 << 10
 
 // A client that reads slowly keeps an old version of the map in memory, for this long at most.
 const reply_timeout = 10m
+
+// This stops one district from taking every connection, or from queuing many surveys ahead of the
+// others'.
+const district_connections: slots.Limit = slots.Limit { name: "connections", max_per_key: 8 }
 
 pub const options: listener.Options = listener.Options {
   files_per_connection: 0,
@@ -43,6 +48,11 @@ fn serve(edit connection: listener.Connection, tokens: config.Tokens) {
   }
 
   district = sign_in(edit connection, tokens)
+  slots.try_run(district_connections, district, () => serve_district(edit connection, district))
+    else fail Rejection.try_later
+}
+
+fn serve_district(edit connection: listener.Connection, district: Name) {
   connection.send("OK {district}\n")
   loop {
     connection.mark_idle()  // A shutdown doesn't wait for a connection that is between requests.
