@@ -47,4 +47,20 @@ def one_district_cannot_take_every_connection():
         assert other.ask("SURVEY 1\nEND") == "OK 1"
 
 
+def survey(district, revision, patches):
+    lines = [f"SURVEY {revision}", f"GROUND {10 * district},0 {10 * district + 9},49999"]
+    for number in range(patches):
+        cells = " ".join(f"{10 * district},{5 * number + y}" for y in range(4))
+        lines.append(f"PATCH {number:064} 1 {cells}")
+    return "\n".join(lines + ["END"])
+
+
+def a_survey_that_does_not_fit_is_answered():
+    with server(64):
+        replies = (Caller(it).ask(survey(it, 1, 10_000)) for it in range(20))
+        refusal = next(reply for reply in replies if reply != "OK 1")
+        assert refusal == "ERR try-later", refusal
+
+
 one_district_cannot_take_every_connection()
+a_survey_that_does_not_fit_is_answered()
