@@ -47,20 +47,33 @@ def one_district_cannot_take_every_connection():
         assert other.ask("SURVEY 1\nEND") == "OK 1"
 
 
-def survey(district, revision, patches):
-    lines = [f"SURVEY {revision}", f"GROUND {10 * district},0 {10 * district + 9},49999"]
-    for number in range(patches):
+def large_survey(district):
+    lines = ["SURVEY 1", f"GROUND {10 * district},0 {10 * district + 9},49999"]
+    for number in range(10_000):
         cells = " ".join(f"{10 * district},{5 * number + y}" for y in range(4))
         lines.append(f"PATCH {number:064} 1 {cells}")
     return "\n".join(lines + ["END"])
 
 
-def a_survey_that_does_not_fit_is_answered():
-    with server(64):
-        replies = (Caller(it).ask(survey(it, 1, 10_000)) for it in range(20))
-        refusal = next(reply for reply in replies if reply != "OK 1")
-        assert refusal == "ERR try-later", refusal
+def every_survey_is_answered_truthfully(megabytes):
+    """Fills the map until a survey doesn't fit. Each limit is reached at another point in the work."""
+    with server(megabytes):
+        for district in range(20):
+            caller = Caller(district)
+            reply = caller.ask(large_survey(district))
+            if reply != "OK 1":
+                break
+
+        # It's unconfirmed if memory ran out as it was being handed to the store.
+        outcome = (reply, caller.ask("REVISION"))
+        is_saved = outcome == ("ERR unconfirmed", "OK 1")
+        is_lost = outcome in [("ERR try-later", "OK 0"), ("ERR unconfirmed", "OK 0")]
+        assert is_saved or is_lost, (megabytes, district, outcome)
+
+        last_change = 10_000 * (district + is_saved)
+        assert caller.ask(f"CHANGES {last_change}") == f"OK {last_change}"
 
 
 one_district_cannot_take_every_connection()
-a_survey_that_does_not_fit_is_answered()
+for limit in range(48, 129, 16):
+    every_survey_is_answered_truthfully(limit)
