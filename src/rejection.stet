@@ -15,7 +15,7 @@ pub type Rejection =
   | region_full        // The surveys together would be over the region's quota.
   | unknown            // There's no such patch, infestation or change.
   | try_later          // Nothing was done, and the same request may work later.
-  | unconfirmed        // The disk failed, and the survey may or may not have been saved.
+  | unconfirmed        // The survey may or may not have been saved.
 
 pub fn Rejection.reply(self) -> Text {
   match self {

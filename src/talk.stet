@@ -112,17 +112,20 @@ fn read_survey(edit connection: listener.Connection, district: Name, revision: I
   }
 }
 
-// Returns the reply.
+// Returns the reply. The change is isolated so that the connection outlives it if memory runs out.
 fn save(survey: Survey) -> Text {
-  database.change(rules.no_caller(), (state, _) => revising.submit(edit state, survey)) catch e {
-    match e {
+  tasks.isolated(() => {
+    database.change(rules.no_caller(), (state, _) => revising.submit(edit state, survey))
+  }) catch e {
+    had_no_effect = match e {
       Rejection(reason) => return reason.reply()
-      error.Error(failure) => {
-        Log.line("can't save the survey from {survey.district}: {failure}")
-        reason: Rejection = if failure.had_no_effect() { :try_later } else { :unconfirmed }
-        return reason.reply()
-      }
+      error.Error(failure) => failure.had_no_effect()
+      tasks.StopReport(stop) => not stop.had_side_effect
     }
+
+    Log.line("can't save the survey from {survey.district}: {e}")
+    reason: Rejection = if had_no_effect { :try_later } else { :unconfirmed }
+    return reason.reply()
   }
 
   "OK {survey.revision}\n"
