@@ -6,6 +6,7 @@ import ./saved_map { belongs, has_distinct_keys, has_patch, is_ground_of, is_sti
 import ./state { Ended, Live, Part, Parts, parts_of, patch_of, State }
 import ./stitching { Stitched, Summary }
 import ./surveys { Name, Patch, PatchKey }
+import ./grid { Cell }
 
 // Every patch in the region, and for each, the infestations that it continues.
 data Region { patches: List<Patch> = [], origins: List<List<Id>> = [] }
@@ -24,6 +25,12 @@ pub fn restitch(edit state: State, district: Name, revised: [Patch], surveyed: G
 
   claim if fails reason {
     reason is :shared_cell(cell) and saved_map.would_share(cell, old state.parts, district, revised)
+  }
+
+  claim if succeeds {
+    every cell: Cell {
+      not saved_map.would_share(cell, old state.parts, district, revised)
+    }
   }
 
   region = revised_region(state.parts, district, revised)

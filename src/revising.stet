@@ -53,6 +53,11 @@ pub fn submit(edit state: State, survey: Survey) {
     every patch in survey.patches { faults.can_lie_in(patch, survey.plots) }
   }
 
+  // Nor is one taken that has any other fault.
+  claim if succeeds and survey.revision != (old state).revision(survey.district) {
+    every reason: Rejection { not is_fair(reason, survey, old state, state.districts) }
+  }
+
   // A late copy of an older survey, or one that skips a revision, changes nothing.
   claim survey.revision == (old state).revision(survey.district) + 1 or identical(state, old state)
 
@@ -85,6 +90,10 @@ fn check_patches(patches: [Patch], plots: [Plot]) {
   claim if succeeds { has_distinct_keys(patches) }
   claim if fails reason { is_own_fault(reason, patches, plots) }
   claim if succeeds {
+    every reason: Rejection { not is_own_fault(reason, patches, plots) }
+  }
+
+  claim if succeeds {
     every patch in patches { faults.can_lie_in(patch, plots) }
   }
 
@@ -106,6 +115,9 @@ fn district_of(survey: Survey) -> District {
 fn region_ground(saved: Districts) -> Ground {
   claim if succeeds { is_ground_of(result, saved) }
   claim if fails reason { is_region_fault(reason, saved) }
+  claim if succeeds {
+    every reason: Rejection { not is_region_fault(reason, saved) }
+  }
 
   districts = saved.all().values()
   prove districts == saved.entries().map(row => row.1)  // This is how the claims list them.
