@@ -431,6 +431,23 @@ test "a long reply shows one version of the map, though a survey is saved partwa
   })
 }
 
+test "a long list of changes shows one version of the map too, though it's read from the disk" {
+  with_server(() => {
+    for district in ["west", "east"] { sign_in(district, district) }
+    patches = List.filled_by(3_000, at => "PATCH p{at} 1\n").join("")
+    expect send("west", "SURVEY 1\nGROUND 0,0 9,9\n{patches}END") == "OK 1"
+
+    head = write_bytes("east", "CHANGES 0\n", 0s)
+    expect not head.bytes().contains("OK")
+    scenarios.wait(1s)
+    file_survey("west", 2, [])
+
+    whole = (head.bytes() + write_bytes("east", "", 10s).bytes()).utf8_lossy()
+    expect whole.count("CHANGE ") == 3_000 and whole.count(" contained ") == 3_000
+    expect whole.ends_with("\nOK 3000\n")
+  })
+}
+
 test "the server agrees with the model, though the power fails between surveys" (seed: u64) {
   with_server(() => {
     var surveys = 0, restarts = 0
