@@ -6,13 +6,20 @@
 - **How does the peer know where the borders are, and what's been surveyed?** Each survey lists the
   ground that it covered. Any cell that's in nobody's survey is unsurveyed, even if it's open water
   or outside the region. Districts are trusted to list only their own ground.
+- **Should a patch that lists no cells be believed on ground that's all edge,** such as a verge one
+  cell wide? Here it is, so it's contained, since a small patch needn't reach the side of its cell.
+  It could be refused instead.
+- **Should each district have its own borders and its own share of the region's quota?** Here both
+  go to whoever asks first. So one mistaken rectangle blocks a neighbor's surveys, and 20 of the
+  largest surveys block a 21st district's, until their senders revise them.
 - **Which district leads?** The one with the most area in the infestation. In a tie, it's the one
   whose name sorts first.
 - **Who keeps the identity in a merge or a split?** Nobody. The results get new identities, and the
   old ones become their parents.
 - **Which earlier patch does a revised one continue?** Each of its district's that had the same name
   or any of the same cells. So if a piece splits off with a new name and none of the old cells, it
-  brings no ancestry with it.
+  brings no ancestry with it. And if a district swaps two patches' names, both identities end, and
+  each new one descends from both. A survey could instead name each patch's predecessors.
 - **Do callers need every state that an infestation passed through?** Here they get every identity,
   but only its latest state, so that an old "contained" is never reported.
 - **Is there more than one species?** The spec names none, so one peer maps one weed.
@@ -31,6 +38,9 @@
 ## Other rules
 - Two patches of one district are joined if their cells touch, just as those of two districts are.
 - Districts are trusted to list every border cell of a patch. One that lists none is contained.
+- Each query is answered from the map as it was when the reply began, even if a survey opens an
+  infestation while the reply is being read.
+- When memory is short, even a survey that only withdraws patches may be turned away.
 - The grid's outer edge has no other side, so it doesn't leave an infestation open.
 - An infestation keeps its identity as it grows, shrinks or gains a newly reported patch.
 - One whose patches are all gone ends with no children, whether they were cleared or their ground

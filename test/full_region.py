@@ -23,7 +23,7 @@ def start():
     tokens = ",".join(f"{name(district)}:{token(district)}" for district in range(HUB + 2))
     server = subprocess.Popen(
         [os.environ["PROGRAM"], "--listen", f"127.0.0.1:{PORT}"],
-        env={**os.environ, "DISTRICT_TOKENS": tokens},
+        env={**os.environ, "DISTRICT_TOKENS": tokens, "STET_MEMORY": "2G"},
         stdout=subprocess.PIPE,
     )
     assert server.stdout.readline().startswith(b"listening")
