@@ -1,28 +1,9 @@
 # Notes
 
 ## Open questions about the spec
-- **Do cells that meet only at a corner touch?** Here they do. It's the cautious reading: it joins
-  more patches, and calls fewer infestations contained.
-- **How does the peer know where the borders are, and what's been surveyed?** Each survey lists the
-  ground that it covered. Any cell that's in nobody's survey is unsurveyed, even if it's open water
-  or outside the region. Districts are trusted to list only their own ground.
-- **Should a patch that lists no cells be believed on ground that's all edge,** such as a verge one
-  cell wide? Here it is, so it's contained, since a small patch needn't reach the side of its cell.
-  It could be refused instead.
-- **Should each district have its own borders and its own share of the region's quota?** Here both
-  go to whoever asks first. So one mistaken rectangle blocks a neighbor's surveys, and 20 of the
-  largest surveys block a 21st district's, until their senders revise them.
-- **Which district leads?** The one with the most area in the infestation. In a tie, it's the one
-  whose name sorts first.
-- **Who keeps the identity in a merge or a split?** Nobody. The results get new identities, and the
-  old ones become their parents.
-- **Which earlier patch does a revised one continue?** Each of its district's that had the same name
-  or any of the same cells. So if a piece splits off with a new name and none of the old cells, it
-  brings no ancestry with it. And if a district swaps two patches' names, both identities end, and
-  each new one descends from both. A survey could instead name each patch's predecessors.
-- **Do callers need every state that an infestation passed through?** Here they get every identity,
-  but only its latest state, so that an old "contained" is never reported.
-- **Is there more than one species?** The spec names none, so one peer maps one weed.
+- **Is it a change of territory alone if the revision also lists a patch's cells in another order?**
+  Here it isn't. Reordering counts as changing the patch, with or without territory, so its
+  infestation is listed in the changes again, with the same identity and line.
 
 ## Rules that must always hold
 1. Two patches share an identity exactly when a chain of touching patches connects them.
@@ -34,10 +15,25 @@
    an identity that has ended is never used again.
 6. Only my district can change my survey. It's taken whole or not at all, and once it's confirmed,
    neither a crash nor a late copy of an older one undoes it.
+7. An infestation's listed gaps are exactly the unsurveyed cells that it touches, so it's open
+   exactly when it has one.
+8. No cell belongs to two districts, whether as ground or as territory.
+9. A gap in my territory is always among my duties, and never counted as another district's own.
 
 ## Other rules
+- One peer maps one weed.
+- Cells that meet only at a corner touch.
+- Any cell that's in nobody's ground is unsurveyed, even if it's open water or outside the region.
+- The district with the most area in an infestation leads it. In a tie, it's the one whose name
+  sorts first.
+- Nobody keeps the identity in a merge or a split. The results get new identities, and the old ones
+  become their parents.
+- A revised patch continues each of its district's that had the same name or any of the same cells.
+  So a piece that splits off with a new name and none of the old cells brings no ancestry with it.
+  If a district swaps two patches' names, both identities end, and each new one descends from both.
 - Two patches of one district are joined if their cells touch, just as those of two districts are.
-- Districts are trusted to list every border cell of a patch. One that lists none is contained.
+- Districts are trusted to list every border cell of a patch. One that lists none is contained, even
+  on ground that's all edge.
 - Each query is answered from the map as it was when the reply began, even if a survey opens an
   infestation while the reply is being read.
 - When memory is short, even a survey that only withdraws patches may be turned away.
@@ -48,8 +44,11 @@
 - An infestation is listed in the changes when any of its parts changes, even if its own line doesn't.
   A new revision that lists a patch's cells in another order counts as changing it.
 - Ended infestations are kept for good, without their parts or areas.
-- Ground belongs to the district that surveyed it first, until that district's survey leaves it out.
+- Ground, territory and the region's quota go to the district that asks first, until that district's
+  survey leaves them out.
+- Ground on another district's ground is an `overlap`. If the cell is in either one's territory too,
+  it's also a `trespass`, and may be refused as either.
 - A repeat of the latest survey is confirmed whatever order its lines and cells are in. It has to
-  have the same rectangles: the same ground cut up another way is stale.
-- A survey never expires, and stays even if its district's token is removed.
+  have the same rectangles: the same ground or territory cut up another way is stale.
+- A survey never expires, and stays, with its territory, even if its district's token is removed.
 - Any district may read any infestation.
