@@ -11,8 +11,9 @@ import ./surveys { Patch, Survey }
 pub spec fn is_fair(reason: Rejection, survey: Survey, before: State, proposed: Districts) -> Bool {
   match reason {
     :stale(latest) => latest == before.revision(survey.district) and survey.revision != latest + 1
-    :overlap(_) =>
-      is_own_fault(reason, survey.patches, survey.plots) or is_region_fault(reason, proposed)
+    :overlap(cell) => is_own_fault(reason, survey.patches, survey.plots)
+      or plots_holding(survey.territory, cell) > 1
+      or is_region_fault(reason, proposed)
     :region_full => is_region_fault(reason, proposed)
     :duplicate(_) | :no_ground | :outside(_) => is_own_fault(reason, survey.patches, survey.plots)
     :shared_cell(cell) => saved_map.would_share(cell, before.parts, survey.district, survey.patches)
@@ -38,6 +39,7 @@ pub spec fn is_region_fault(reason: Rejection, districts: Districts) -> Bool {
     :region_full => all.sum(it => it.load.rows) > 1_000_000
       or all.sum(it => it.load.patches) > 200_000
       or all.sum(it => it.load.cells) > 1_000_000
+      or all.sum(it => it.load.territory_rows) > 1_000_000
     else => false
   }
 }

@@ -1,4 +1,5 @@
-// Surveyed ground, indexed so that a cell can be looked up quickly.
+// Some land, such as the surveyed ground or a territory, indexed so that a cell can be looked up
+// quickly.
 import ./grid { Cell, Coordinate, Plot }
 
 // One row of a plot.

@@ -132,6 +132,15 @@ test "a survey's ground is 50,000 rows at most" {
   })
 }
 
+test "a survey's territory is 50,000 rows at most, counted apart from its ground" {
+  body = "GROUND 0,1 9,50000\nTERRITORY 0,1 9,50000"
+  with_server(() => {
+    sign_in("west", "west")
+    expect send("west", "SURVEY 1\n{body}\nEND") == "OK 1"
+    expect_closed("west", "SURVEY 2\n{body}\nTERRITORY 0,0 0,0\nEND", "ERR too-large")
+  })
+}
+
 test "a survey has 10,000 patches at most" {
   // The largest is read to its end. Its revision is out of turn, to spare stitching it here.
   patches = List.filled_by(10_000, at => "PATCH p{at} 1\n").join("")
@@ -197,6 +206,31 @@ test "a revision can be sent again with a patch's cells listed another way, but 
     for cells in ["9,1 9,2", "9,2 9,1", "9,1 9,2 9,1"] { file_survey("west", 1, ["a 5 {cells}"]) }
     for cells in ["9,1", "9,1 9,1", "9,1 9,2 9,3"] {
       expect send("west", survey_text("west", 1, ["a 5 {cells}"])) == "ERR stale 1"
+    }
+  })
+}
+
+test "a repeat has the same territory rectangles, in any order, and they can't overlap" {
+  (low, high) = ("TERRITORY 0,0 9,4\n", "TERRITORY 0,5 9,9\n")
+  with_server(() => {
+    sign_in("west", "west")
+    expect send("west", "SURVEY 1\n{low}TERRITORY 9,4 9,9\nEND") == "ERR overlap 9,4"
+    for lines in [low + high, high + low] { expect send("west", "SURVEY 1\n{lines}END") == "OK 1" }
+    for lines in [low + high + low, "", low, "TERRITORY 0,0 9,9\n"] {
+      expect send("west", "SURVEY 1\n{lines}END") == "ERR stale 1"
+    }
+  })
+}
+
+test "territory isn't surveyed ground, and a change to it isn't announced" {
+  (ground, territory, ditch) = ("GROUND 0,0 9,9", "TERRITORY 5,0 19,9", "PATCH ditch 30 9,5")
+  with_server(() => {
+    sign_in("west", "west")
+    expect send("west", "SURVEY 1\n{territory}\n{ditch}\nEND") == "ERR no-ground"
+    expect send("west", "SURVEY 1\n{ground}\n{territory}\n{ditch} 10,5\nEND") == "ERR outside 10,5"
+    for at, more in ["", "{territory}\n", ""] {
+      expect send("west", "SURVEY {at + 1}\n{ground}\n{ditch}\n{more}END") == "OK {at + 1}"
+      expect send("west", "CHANGES 0") == "CHANGE 1 1 open area=30 lead=west parents=-\nOK 1"
     }
   })
 }

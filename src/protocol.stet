@@ -14,7 +14,11 @@ pub type Query =
   | ancestry(List<Id>)
   | changes(after: Int)
 
-pub type SurveyLine = ground(Plot) | patch(name: Name, area: Area, cells: List<Cell>) | end
+pub type SurveyLine =
+  | ground(Plot)
+  | territory(Plot)
+  | patch(name: Name, area: Area, cells: List<Cell>)
+  | end
 
 // Parses the first line of a connection, and returns its token.
 pub fn parse_auth(line: [u8]) -> Text {
@@ -39,6 +43,7 @@ pub fn parse_survey_line(line: [u8]) -> SurveyLine {
   words = words_of(line)
   match words {
     ["GROUND", low, high] => :ground(parse_plot(low, high))
+    ["TERRITORY", low, high] => :territory(parse_plot(low, high))
     ["PATCH", name, area, ..] =>
       :patch(parse_name(name), parse_area(area), words[3..].map(parse_cell))
     ["END"] => :end

@@ -10,6 +10,9 @@ test "a malformed survey line is refused" {
     "GROUND 0,1 1,0",
     "GROUND 0,0 1000000001,0",
     "GROUND 0,-1000000001 0,0",
+    "TERRITORY 0,0",
+    "TERRITORY 1,0 0,1",
+    "TERRITORY 0,0 0,1000000001",
     "PATCH ditch",
     "PATCH ditch 0",
     "PATCH ditch 1.5",

@@ -3,19 +3,19 @@ import ./grid { Cell }
 import ./surveys { Name }
 
 pub type Rejection =
-  | syntax             // The line isn't a request, or an argument is out of range.
-  | too_large          // A line or a survey is over its limit.
-  | unauthorized       // The first line wasn't AUTH with a district's token.
-  | stale(Int)         // The survey doesn't follow the district's latest revision, which is this.
-  | overlap(Cell)      // The cell would be in two plots, of this district or of two.
-  | duplicate(Name)    // Two of the survey's patches have this name.
-  | no_ground          // The survey has a patch, but no ground for it to be in.
-  | outside(Cell)      // A patch lists this cell, which isn't in the survey's ground.
+  | syntax  // The line isn't a request, or an argument is out of range.
+  | too_large  // A line or a survey is over its limit.
+  | unauthorized  // The first line wasn't AUTH with a district's token.
+  | stale(Int)  // The survey doesn't follow the district's latest revision, which is this.
+  | overlap(Cell)  // The cell would be in two plots of ground, or two of the survey's territory.
+  | duplicate(Name)  // Two of the survey's patches have this name.
+  | no_ground  // The survey has a patch, but no ground for it to be in.
+  | outside(Cell)  // A patch lists this cell, which isn't in the survey's ground.
   | shared_cell(Cell)  // Two patches list this cell.
-  | region_full        // The surveys together would be over the region's quota.
-  | unknown            // There's no such patch, infestation or change.
-  | try_later          // Nothing was done, and the same request may work later.
-  | unconfirmed        // The survey may or may not have been saved.
+  | region_full  // The surveys together would be over the region's quota.
+  | unknown  // There's no such patch, infestation or change.
+  | try_later  // Nothing was done, and the same request may work later.
+  | unconfirmed  // The survey may or may not have been saved.
 
 pub fn Rejection.reply(self) -> Text {
   match self {

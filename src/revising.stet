@@ -23,6 +23,7 @@ pub fn submit(edit state: State, survey: Survey) {
     state.districts.row(survey.district) is some(saved)
       and saved.revision == survey.revision
       and is_permutation(saved.plots, survey.plots)
+      and is_permutation(saved.territory, survey.territory)
   }
 
   claim if succeeds {
@@ -44,8 +45,12 @@ pub fn submit(edit state: State, survey: Survey) {
   // one judges. That a repeat isn't called stale is only tested.
   claim if fails reason { is_fair(reason, survey, old state, state.districts) }
   claim identical(state, old state)
-    or state.districts.row(survey.district)
-      == District { revision: survey.revision, plots: survey.plots, load: survey.load }
+    or state.districts.row(survey.district) == District {
+      revision: survey.revision,
+      plots: survey.plots,
+      load: survey.load,
+      territory: survey.territory,
+    }
 
   // No survey is taken that puts a patch off its district's ground, where the patch could be called
   // contained by land that nobody has looked at.
@@ -70,6 +75,7 @@ pub fn submit(edit state: State, survey: Survey) {
   if survey.revision != latest + 1 { fail Rejection.stale(latest) }
 
   check_patches(patches, survey.plots)
+  _ = ground_of(survey.territory)
   state.districts.put(survey.district, district_of(survey))
   surveyed = region_ground(state.districts)
   restitching.restitch(edit state, survey.district, patches, surveyed)
@@ -109,7 +115,12 @@ fn check_patches(patches: [Patch], plots: [Plot]) {
 }
 
 fn district_of(survey: Survey) -> District {
-  District { revision: survey.revision, plots: survey.plots, load: survey.load }
+  District {
+    revision: survey.revision,
+    plots: survey.plots,
+    load: survey.load,
+    territory: survey.territory,
+  }
 }
 
 fn region_ground(saved: Districts) -> Ground {
@@ -130,6 +141,7 @@ fn total_load(districts: [District]) -> Load {
   claim result.rows == districts.sum(it => it.load.rows)
   claim result.patches == districts.sum(it => it.load.patches)
   claim result.cells == districts.sum(it => it.load.cells)
+  claim result.territory_rows == districts.sum(it => it.load.territory_rows)
 
   var load = Load {}
   for district in districts { load = load.plus(district.load) }
@@ -146,6 +158,7 @@ fn is_saved(state: State, survey: Survey, patches: [Patch]) -> Bool {
     state.districts.row(survey.district) is some(saved)
       and saved.revision == survey.revision
       and is_permutation(saved.plots, survey.plots)
+      and is_permutation(saved.territory, survey.territory)
   }
 
   claim if result { has_same_patches(state.parts, survey.district, patches) }
@@ -153,6 +166,7 @@ fn is_saved(state: State, survey: Survey, patches: [Patch]) -> Bool {
   saved = state.districts.get(survey.district) else return false
   saved.revision == survey.revision
     and in_grid_order(saved.plots) == in_grid_order(survey.plots)
+    and in_grid_order(saved.territory) == in_grid_order(survey.territory)
     and are_same_patches(parts_of(state.parts, survey.district), patches)
 }
 

@@ -26,6 +26,7 @@ fn file(edit state: State, district: Name, request: Str) -> Text {
   for line in lines[1..] {
     match protocol.parse_survey_line(line) {
       :ground(plot) => survey.add_plot(plot)
+      :territory(plot) => survey.add_territory(plot)
       :patch(name, area, cells) => survey.add_patch(name, area, cells)
       :end => {}
     }
@@ -75,5 +76,16 @@ test "the region can be filled, but not passed, by its rows, its patches or its 
     }
 
     expect submit(edit state, survey) succeeds
+  }
+}
+
+test "the region's territory can be filled, but not passed, however full its ground is" {
+  over = each(0, 1)
+  load = Load { rows: 1_000_000, territory_rows: 999_998 + over }
+  var state = State {}
+  state.districts.put("east", District { revision: 1, plots: [], load })
+  for revision in 1..=2 - over {
+    expect file(edit state, "west", "SURVEY {revision}\nTERRITORY 0,0 9,1\nEND")
+      == if over > 0 { "ERR region-full" } else { "OK {revision}" }
   }
 }

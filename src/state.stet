@@ -9,8 +9,8 @@ import ./saved_map { is_stitched }
 import ./stitching { Summary }
 import ./surveys { Area, Load, Name, Patch, PatchKey }
 
-// What's kept of a district's latest survey.
-pub data District { revision: Int, plots: List<Plot>, load: Load }
+// What's kept of a district's latest survey. `plots` are its ground.
+pub data District { revision: Int, plots: List<Plot>, load: Load, territory: List<Plot> = [] }
 
 pub data Part { area: Area, cells: List<Cell>, infestation: Id }
 

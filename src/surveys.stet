@@ -21,20 +21,39 @@ pub type PatchKey = (Name, Name)
 
 pub spec fn Patch.key(self) -> PatchKey { (@district, @name) }
 
-// How much room some surveys take. A plot takes one row for each cell of its height.
-pub data Load { rows: Int = 0, patches: Int = 0, cells: Int = 0 }
+// How much room some surveys take. A plot takes one row for each cell of its height, which counts
+// in `rows` if it's ground.
+pub data Load { rows: Int = 0, patches: Int = 0, cells: Int = 0, territory_rows: Int = 0 }
 
-const survey_quota: Load = Load { rows: 50_000, patches: 10_000, cells: 50_000 }
+const survey_quota: Load = Load {
+  rows: 50_000,
+  patches: 10_000,
+  cells: 50_000,
+  territory_rows: 50_000,
+}
 
 // Each survey has the whole region stitched again, so this bounds how long one can take.
-pub const region_quota: Load = Load { rows: 1_000_000, patches: 200_000, cells: 1_000_000 }
+pub const region_quota: Load = Load {
+  rows: 1_000_000,
+  patches: 200_000,
+  cells: 1_000_000,
+  territory_rows: 1_000_000,
+}
 
 pub fn Load.plus(self, other: Load) -> Load {
-  Load { rows: @rows + other.rows, patches: @patches + other.patches, cells: @cells + other.cells }
+  Load {
+    rows: @rows + other.rows,
+    patches: @patches + other.patches,
+    cells: @cells + other.cells,
+    territory_rows: @territory_rows + other.territory_rows,
+  }
 }
 
 pub fn Load.fits(self, quota: Load) -> Bool {
-  @rows <= quota.rows and @patches <= quota.patches and @cells <= quota.cells
+  @rows <= quota.rows
+    and @patches <= quota.patches
+    and @cells <= quota.cells
+    and @territory_rows <= quota.territory_rows
 }
 
 // A district's whole map, which replaces the one that it sent before.
@@ -42,11 +61,13 @@ pub type Survey {
   pub readonly district: Name,
   pub readonly revision: Int,
   pub readonly plots: List<Plot> = [],
+  pub readonly territory: List<Plot> = [],  // the land that it answers for, surveyed or not
   pub readonly patches: List<Patch> = [],
   pub readonly load: Load = Load {},
 }
   claim every patch in @patches { patch.district == @district }
   claim @load.rows == @plots.sum(plot => plot.high.y - plot.low.y + 1) <= 50_000
+  claim @load.territory_rows == @territory.sum(plot => plot.high.y - plot.low.y + 1) <= 50_000
   claim @load.patches == @patches.size <= 10_000
   claim @load.cells == @patches.sum(patch => patch.cells.size) <= 50_000
 
@@ -57,6 +78,13 @@ pub fn Survey.add_plot(edit self, plot: Plot) {
 
   @load = within_quota(@load.plus(Load { rows: plot.rows() }))
   @plots.push(plot)
+}
+
+pub fn Survey.add_territory(edit self, plot: Plot) {
+  claim fails == (old @load.territory_rows + plot.rows() > 50_000)
+
+  @load = within_quota(@load.plus(Load { territory_rows: plot.rows() }))
+  @territory.push(plot)
 }
 
 pub fn Survey.add_patch(edit self, name: Name, area: Area, take cells: List<Cell>) {

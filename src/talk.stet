@@ -106,6 +106,7 @@ fn read_survey(edit connection: listener.Connection, district: Name, revision: I
   loop {
     match protocol.parse_survey_line(connection.read_line(max_survey_line_size)) {
       :ground(plot) => survey.add_plot(plot)
+      :territory(plot) => survey.add_territory(plot)
       :patch(name, area, cells) => survey.add_patch(name, area, cells)
       :end => return survey
     }
