@@ -3,17 +3,24 @@ import random
 import ./grid { Cell, Plot }
 import ./surveys { Name, Patch }
 
-pub data Draft { district: Name, revision: Int, plots: List<Plot> = [], patches: List<Patch> = [] }
+pub data Draft {
+  district: Name,
+  revision: Int,
+  plots: List<Plot> = [],
+  territory: List<Plot> = [],
+  patches: List<Patch> = [],
+}
 
 pub const districts: List<Name> = ["west", "middle", "east"]
 
 // Each district has two columns of four cells that its patches are usually in. Sometimes it surveys
-// nothing.
+// nothing. Its territory, if it has any, is drawn apart from its ground.
 pub fn random_draft(edit rng: random.Rng, latest: Map<Name, Draft>) -> Draft {
   at = rng.below(3)
   district = districts[at]
   revision = (latest.get(district)?.revision else 0) + 1
-  if rng.below(8) == 0 { return Draft { district, revision } }
+  territory = if rng.below(3) == 0 { [] } else { random_plots(edit rng, 2 * at) }
+  if rng.below(8) == 0 { return Draft { district, revision, territory } }
 
   plots = random_plots(edit rng, 2 * at)
   var cells = List.filled(8 + rng.below(12), List<Cell>())
@@ -27,7 +34,7 @@ pub fn random_draft(edit rng: random.Rng, latest: Map<Name, Draft>) -> Draft {
     Patch { district, name: "p{first_name + index}", area: 1 + rng.below(3), cells: cells[index] }
   })
 
-  Draft { district, revision, plots, patches }
+  Draft { district, revision, plots, territory, patches }
 }
 
 // Cuts two columns and a margin into bands. Now and then a band is left out, or takes in a column
@@ -50,13 +57,14 @@ fn random_plots(edit rng: random.Rng, left: Int) -> List<Plot> {
 pub fn Draft.spoil(edit self, edit rng: random.Rng) {
   anywhere = Cell { x: rng.below(7), y: rng.below(4) }
   extra = Patch { district: @district, name: "extra", area: 1, cells: [] }
-  match rng.below(7) {
+  match rng.below(8) {
     0 => @revision = rng.below(@revision + 3)
     1 => @plots.push(Plot { low: anywhere, high: anywhere })
     2 => @patches.push(Patch { ..extra, name: "p{rng.below(5)}" })
     3 => @patches.push(Patch { ..extra, cells: [anywhere] })
     4 => @patches.push(Patch { ..extra, cells: @listed_cells().last_items(1) })
     5 => @plots.clear()
+    6 => @territory.push(Plot { low: anywhere, high: anywhere })
     else => if not @patches.is_empty() { @patches[0].area += 1 }
   }
 }
@@ -77,6 +85,7 @@ pub fn Draft.request(self, edit rng: random.Rng) -> Text {
 
 fn Draft.lines(self) -> List<Text> {
   @plots.map(plot => "GROUND {word(plot.low)} {word(plot.high)}\n")
+    + @territory.map(plot => "TERRITORY {word(plot.low)} {word(plot.high)}\n")
     + @patches.map(patch => "PATCH {patch.name} {patch.area} {patch.cells.map(word).join(" ")}\n")
 }
 
@@ -90,11 +99,18 @@ pub fn Draft.refusals(self, latest: Map<Name, Draft>) -> List<Text> {
   if @revision != revision + 1 { return ["ERR stale {revision}"] }
 
   var refusals = List<Text>()
-  others = latest.values().filter(it => it.district != @district).flat_map(it => it.plots)
+  others = latest.values().filter(it => it.district != @district)
   for spot in 0..64 {
     cell = Cell { x: spot % 8 - 1, y: spot / 8 - 1 }
-    if times_covered(others, cell) + times_covered(@plots, cell) > 1 {
+    (ground, territory) = (times_covered(@plots, cell), times_covered(@territory, cell))
+    if others.sum(it => times_covered(it.plots, cell)) + ground > 1 or territory > 1 {
       refusals.push("ERR overlap {word(cell)}")
+    }
+
+    for other in others {
+      in_territory = ground + territory > 0 and times_covered(other.territory, cell) > 0
+      on_ground = territory > 0 and times_covered(other.plots, cell) > 0
+      if in_territory or on_ground { refusals.push("ERR trespass {word(cell)} {other.district}") }
     }
   }
 

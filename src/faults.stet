@@ -1,9 +1,9 @@
 // What each refusal of a survey means, for claims. None of this runs.
-import ./grid { Plot }
+import ./grid { Cell, covers, Plot }
 import ./ground { plots_holding }
 import ./rejection { Rejection }
 import ./saved_map
-import ./state { Districts, State }
+import ./state { District, Districts, State }
 import ./surveys { Patch, Survey }
 
 // Whether a survey has the fault that it's refused for. `proposed` is the districts with it among
@@ -14,11 +14,19 @@ pub spec fn is_fair(reason: Rejection, survey: Survey, before: State, proposed: 
     :overlap(cell) => is_own_fault(reason, survey.patches, survey.plots)
       or plots_holding(survey.territory, cell) > 1
       or is_region_fault(reason, proposed)
+    :trespass(cell, owner) => owner != survey.district
+      and before.districts.row(owner) is some(other)
+      and trespasses(survey, other, cell)
     :region_full => is_region_fault(reason, proposed)
     :duplicate(_) | :no_ground | :outside(_) => is_own_fault(reason, survey.patches, survey.plots)
     :shared_cell(cell) => saved_map.would_share(cell, before.parts, survey.district, survey.patches)
     else => false
   }
+}
+
+spec fn trespasses(survey: Survey, other: District, cell: Cell) -> Bool {
+  (covers(other.territory, cell) and (covers(survey.plots, cell) or covers(survey.territory, cell)))
+    or (covers(other.plots, cell) and covers(survey.territory, cell))
 }
 
 pub spec fn is_own_fault(reason: Rejection, patches: [Patch], plots: [Plot]) -> Bool {

@@ -48,3 +48,7 @@ pub fn Plot.rows(self) -> Int { @high.y - @low.y + 1 }
 pub spec fn Plot.holds(self, cell: Cell) -> Bool {
   @low.x <= cell.x <= @high.x and @low.y <= cell.y <= @high.y
 }
+
+pub spec fn covers(plots: [Plot], cell: Cell) -> Bool {
+  any plot in plots { plot.holds(cell) }
+}

@@ -82,3 +82,35 @@ pub fn Ground.has(self, cell: Cell) -> Bool {
   at = @strips.partition_point(strip => strip.end() < position)
   at < @strips.size and @strips[at].start() <= position
 }
+
+// Returns a cell that's both here and in one of the plots.
+pub fn Ground.shared_with(self, plots: [Plot]) -> Cell? {
+  claim if result is some(cell) {
+    @holds(cell) and any plot in plots { plot.holds(cell) }
+  }
+
+  claim if result is none {
+    every cell: Cell {
+      not @holds(cell) or not any plot in plots { plot.holds(cell) }
+    }
+  }
+
+  if @strips.is_empty() { return none }
+  for strip in strips_of(plots) {
+    if @first_in(strip) is some(cell) { return cell }
+  }
+
+  none
+}
+
+fn Ground.first_in(self, other: Strip) -> Cell? {
+  claim if result is some(cell) { @holds(cell) and other.holds(cell) }
+  claim if result is none {
+    every cell: Cell { not @holds(cell) or not other.holds(cell) }
+  }
+
+  start = other.start()
+  own = try @strips.get(@strips.partition_point(strip => strip.end() < start))
+  if own.start() > other.end() { return none }
+  if own.start() > start { own.first } else { other.first }
+}

@@ -365,6 +365,19 @@ test "surveys that arrive together are stitched, and of two rivals only one is t
   })
 }
 
+test "of districts that ask for one cell together, as ground or as territory, only one gets it" {
+  with_server(() => {
+    for district in drafts.districts { sign_in(district, district) }
+    replies = simulate(only: [], () => tasks.map(drafts.districts, district => {
+      kind = if district == "middle" { "GROUND" } else { "TERRITORY" }
+      send(district, "SURVEY 1\n{kind} 5,5 5,5\nEND")
+    }))
+
+    winner = drafts.districts[replies.find("OK 1") else panic("nobody got it")]
+    expect replies.count(reply => reply == "ERR trespass 5,5 {winner}") == 2
+  })
+}
+
 test "a survey that's cut off changes nothing" {
   with_server(() => {
     for connection in ["west", "dropped"] { sign_in(connection, "west") }

@@ -7,7 +7,8 @@ pub type Rejection =
   | too_large  // A line or a survey is over its limit.
   | unauthorized  // The first line wasn't AUTH with a district's token.
   | stale(Int)  // The survey doesn't follow the district's latest revision, which is this.
-  | overlap(Cell)  // The cell would be in two plots of ground, or two of the survey's territory.
+  | overlap(Cell)  // The cell would be in two plots of ground, or of this territory.
+  | trespass(Cell, Name)  // The survey would take a cell that belongs to this other district.
   | duplicate(Name)  // Two of the survey's patches have this name.
   | no_ground  // The survey has a patch, but no ground for it to be in.
   | outside(Cell)  // A patch lists this cell, which isn't in the survey's ground.
@@ -24,6 +25,7 @@ pub fn Rejection.reply(self) -> Text {
     :unauthorized => "ERR unauthorized\n"
     :stale(revision) => "ERR stale {revision}\n"
     :overlap(cell) => "ERR overlap {cell.word()}\n"
+    :trespass(cell, owner) => "ERR trespass {cell.word()} {owner}\n"
     :duplicate(name) => "ERR duplicate {name}\n"
     :no_ground => "ERR no-ground\n"
     :outside(cell) => "ERR outside {cell.word()}\n"

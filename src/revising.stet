@@ -9,6 +9,7 @@ import ./saved_map {
 }
 import ./state { District, Districts, Part, parts_of, State }
 import ./surveys { Load, Name, Patch, PatchKey, region_quota, Survey }
+import ./territory
 
 // If this fails, the state is left half changed, and has to be discarded. The store does that.
 pub fn submit(edit state: State, survey: Survey) {
@@ -74,8 +75,13 @@ pub fn submit(edit state: State, survey: Survey) {
   latest = state.revision(survey.district)
   if survey.revision != latest + 1 { fail Rejection.stale(latest) }
 
-  check_patches(patches, survey.plots)
-  _ = ground_of(survey.territory)
+  own_ground = check_patches(patches, survey.plots)
+  territory.check_trespass(
+    state.districts,
+    survey.district,
+    own_ground,
+    ground_of(survey.territory),
+  )
   state.districts.put(survey.district, district_of(survey))
   surveyed = region_ground(state.districts)
   restitching.restitch(edit state, survey.district, patches, surveyed)
@@ -87,8 +93,8 @@ pub fn submit(edit state: State, survey: Survey) {
   }
 }
 
-// The patches are sorted by name.
-fn check_patches(patches: [Patch], plots: [Plot]) {
+// The patches are sorted by name. Returns the ground of the plots.
+fn check_patches(patches: [Patch], plots: [Plot]) -> Ground {
   proved require every j in 0..patches.size {
     every i in 0..j { patches[i].name <= patches[j].name }
   }
@@ -112,6 +118,8 @@ fn check_patches(patches: [Patch], plots: [Plot]) {
       if not own_ground.has(cell) { fail Rejection.outside(cell) }
     }
   }
+
+  own_ground
 }
 
 fn district_of(survey: Survey) -> District {

@@ -55,6 +55,7 @@ test "the random surveys get every kind of reply" {
   for seed in 0..10 { kinds.add_all(check_history(u64(seed))) }
   expect kinds.keys().sorted() == [
     "accepted", "duplicate", "no-ground", "outside", "overlap", "repeated", "shared-cell", "stale",
+    "trespass",
   ]
 }
 
