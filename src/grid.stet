@@ -3,7 +3,10 @@
 const max_coordinate = 1_000_000_000
 
 // Longer than a row, so that a row's end isn't next to the start of the following one.
-const row_stride = 4 * max_coordinate
+pub const row_stride = 4 * max_coordinate
+
+// The position just before the grid's first cell.
+pub const before_first = -max_coordinate * row_stride - max_coordinate - 1
 
 pub type Coordinate = Int where -max_coordinate <= it <= max_coordinate
 
@@ -14,6 +17,14 @@ pub fn Cell.word(self) -> Text { "{@x},{@y}" }
 
 // Numbers the cells row by row.
 pub fn Cell.position(self) -> Int { @y * row_stride + @x }
+
+// Returns none for a position that's off the grid.
+pub fn Cell.at(position: Int) -> Cell? {
+  claim every cell: Cell { (result == cell) == (cell.position() == position) }
+
+  y = try Coordinate.of((position + max_coordinate).floor_div(row_stride))
+  Cell { x: try Coordinate.of(position - y * row_stride), y }
+}
 
 // Two cells touch if they share a side or a corner.
 pub spec fn Cell.is_beside(self, other: Cell) -> Bool {
