@@ -3,12 +3,12 @@
 import ./grid { Cell, Coordinate, Plot }
 
 // One row of a plot.
-data Strip { first: Cell, last_x: Coordinate } where first.x <= last_x
+pub data Strip { first: Cell, last_x: Coordinate } where first.x <= last_x
 
-fn Strip.start(self) -> Int { @first.position() }
-fn Strip.end(self) -> Int { Cell { x: @last_x, y: @first.y }.position() }
+pub fn Strip.start(self) -> Int { @first.position() }
+pub fn Strip.end(self) -> Int { Cell { x: @last_x, y: @first.y }.position() }
 
-spec fn Strip.holds(self, cell: Cell) -> Bool {
+pub spec fn Strip.holds(self, cell: Cell) -> Bool {
   cell.y == @first.y and @first.x <= cell.x <= @last_x
 }
 
@@ -53,7 +53,7 @@ spec fn strips_holding(strips: [Strip], cell: Cell) -> Int {
   strips.count(strip => strip.holds(cell))
 }
 
-fn strips_of(plots: [Plot]) -> List<Strip> {
+pub fn strips_of(plots: [Plot]) -> List<Strip> {
   claim every cell: Cell {
     (any strip in result { strip.holds(cell) }) == any plot in plots { plot.holds(cell) }
   }

@@ -478,6 +478,24 @@ test "a long reply shows one version of the map, though a survey is saved partwa
   })
 }
 
+test "a long list of gaps shows one version of the map too" {
+  with_server(() => {
+    for district in ["west", "east"] { sign_in(district, district) }
+    cells = List.filled_by(9_000, y => " 9,{y + 1}").join("")
+    body = "TERRITORY 10,0 10,9001\nGROUND 0,0 9,9001\nPATCH ditch 1{cells}"
+    expect send("west", "SURVEY 1\n{body}\nEND") == "OK 1"
+
+    head = write_bytes("east", "GAPS 1\n", 0s)
+    expect not head.bytes().contains("OK")
+    scenarios.wait(1s)
+    file_survey("west", 2, [])
+
+    gaps = List.filled_by(9_002, y => "GAP 10,{y} west\n").join("")
+    expect (head.bytes() + write_bytes("east", "", 10s).bytes()).utf8_lossy()
+      == "{gaps}OK 1 open area=1 lead=west parents=-\n"
+  })
+}
+
 test "a long list of changes shows one version of the map too, though it's read from the disk" {
   with_server(() => {
     for district in ["west", "east"] { sign_in(district, district) }

@@ -1,6 +1,7 @@
 // Files random surveys, and compares every reply with a slow, plain model.
 import random
-import ./drafts { districts, Draft }
+import ./drafts { districts, Draft, times_covered }
+import ./grid { Cell }
 import ./surveys { Name, Patch }
 
 // The model has each district's latest survey, and the identity that FIND gave each patch.
@@ -55,6 +56,23 @@ fn Model.summary(self, parts: [Patch]) -> Text {
   }
 
   "{if is_contained { "contained" } else { "open" }} area={area} lead={lead}"
+}
+
+// Looks at every cell that a random patch could touch, row by row.
+fn Model.gaps(self, id: Int) -> List<Cell> {
+  cells = @found.filter(it => it.id == id).flat_map(it => it.patch.cells)
+  List.filled_by(9 * 6, spot => Cell { x: spot % 9 - 1, y: spot / 9 - 1 }).filter(gap => {
+    cells.any(cell => (cell.x - gap.x).abs() < 2 and (cell.y - gap.y).abs() < 2)
+      and not @is_surveyed(gap.x, gap.y)
+  })
+}
+
+fn Model.owner(self, cell: Cell) -> Text {
+  for district, survey in @surveys {
+    if times_covered(survey.territory, cell) > 0 { return district }
+  }
+
+  "?"
 }
 
 fn continues(later: Patch, earlier: Patch) -> Bool {
@@ -161,6 +179,10 @@ pub fn check_history<E>(seed: u64, ask: fn(Name, Str) -> Text fails E) -> Set<Te
         .filter(it => it.id == id)
         .map(it => { "PART {it.patch.district} {it.patch.name} {it.patch.area}" })
       expect ask("west", "PARTS {id}") == (parts.sorted() + ["OK {description}"]).join("\n")
+
+      gaps = model.gaps(id).map(gap => "GAP {gap.x},{gap.y} {model.owner(gap)}\n")
+      expect ask("west", "GAPS {id}") == "{gaps.join("")}OK {description}"
+      expect description.contains(" open ") == (gaps != [])
     }
 
     if rng.below(2) == 0 {

@@ -1,4 +1,5 @@
 // Parses the lines that a district sends. README.md describes them.
+import ./gaps { GapMap }
 import ./grid { Cell, Coordinate, Plot }
 import ./lineage { Id }
 import ./rejection { Rejection }
@@ -13,6 +14,8 @@ pub type Query =
   | parts(id: Id, after: PatchKey?)
   | ancestry(List<Id>)
   | changes(after: Int)
+  | gaps(Id)
+  | more_gaps(id: Id, map: Frozen<GapMap>, after: Cell)
 
 pub type SurveyLine =
   | ground(Plot)
@@ -35,6 +38,7 @@ pub fn parse_request(line: [u8]) -> Request {
     ["PARTS", id] => :query(:parts(parse_number(id), none))
     ["ANCESTRY", id] => :query(:ancestry([parse_number(id)]))
     ["CHANGES", after] => :query(:changes(parse_number(after)))
+    ["GAPS", id] => :query(:gaps(parse_number(id)))
     else => fail Rejection.syntax
   }
 }

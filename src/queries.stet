@@ -1,4 +1,6 @@
 // The requests that only read.
+import ./gaps { GapMap }
+import ./grid { Cell }
 import ./lineage { Id }
 import ./protocol { Query }
 import ./rejection { Rejection }
@@ -27,6 +29,9 @@ pub fn answer(state: State, caller: Name, query: Query, piece_size: Size) -> Pie
     :parts(id, after) => list_parts(state, id, after, piece_size)
     :ancestry(ids) => list_ancestry(state, ids, piece_size)
     :changes(after) => list_changes(state, after, piece_size)
+    :gaps(id) if not state.live.has(id) => show(state, id)
+    :gaps(id) => list_gaps(state, id, Frozen.of(GapMap.of(state, id)), none, piece_size)
+    :more_gaps(id, map, after) => list_gaps(state, id, map, after, piece_size)
   }
 }
 
@@ -82,6 +87,17 @@ fn list_changes(state: State, after: Int, piece_size: Size) -> Piece {
   }
 
   Piece { lines: "{lines}OK {state.last_change}\n" }
+}
+
+fn list_gaps(state: State, id: Id, map: Frozen<GapMap>, after: Cell?, piece_size: Size) -> Piece {
+  var lines = "", previous = after
+  while map.outline.next_gap(map.surveyed, previous) is some(gap) {
+    lines.add("GAP {gap.word()} {map.territories.owner_of(gap) else "?"}\n")
+    if lines.size >= piece_size { return Piece { lines, rest: :more_gaps(id, map, gap) } }
+    previous = gap
+  }
+
+  Piece { lines: "{lines}OK {describe(state, id)}\n" }
 }
 
 fn describe(state: State, id: Id) -> Text {
