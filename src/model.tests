@@ -127,6 +127,20 @@ fn History.ancestry(self, id: Int) -> List<Text> {
   ids.sorted().reversed().map(it => "INFESTATION {@descriptions[it]}")
 }
 
+fn History.duties(self, district: Name, model: Model) -> List<Text> {
+  var duties = List<(Int, Int, Text)>()
+  for id, description in @descriptions {
+    area = model.found.filter(it => it.id == id).sum(it => Int(it.patch.area))
+    gaps = model.gaps(id)
+    yours = gaps.count(gap => model.owner(gap) == district)
+    if yours > 0 {
+      duties.push((-area, id, "DUTY yours={yours} gaps={gaps.size} {description}"))
+    }
+  }
+
+  duties.sorted().map(it => copy it.2)
+}
+
 fn number_in(line: Str) -> Int { line.words().get(1)?.to_int() else panic("no number") }
 
 // A caller who knows only what CHANGES has told it.
@@ -183,6 +197,10 @@ pub fn check_history<E>(seed: u64, ask: fn(Name, Str) -> Text fails E) -> Set<Te
       gaps = model.gaps(id).map(gap => "GAP {gap.x},{gap.y} {model.owner(gap)}\n")
       expect ask("west", "GAPS {id}") == "{gaps.join("")}OK {description}"
       expect description.contains(" open ") == (gaps != [])
+    }
+
+    for district in districts {
+      expect ask(district, "DUTIES") == (history.duties(district, model) + ["OK"]).join("\n")
     }
 
     if rng.below(2) == 0 {

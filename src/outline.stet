@@ -23,6 +23,20 @@ pub fn Outline.next_gap(self, surveyed: Ground, after: Cell?) -> Cell? {
   none
 }
 
+// How many gaps there are, and how many of them are in one territory.
+pub data Tally { gaps: Int = 0, yours: Int = 0 }
+
+pub fn Outline.count_gaps(self, surveyed: Ground, territory: Ground) -> Tally {
+  var tally = Tally {}, previous: Cell? = none
+  while @next_gap(surveyed, previous) is some(gap) {
+    tally.gaps += 1
+    if territory.has(gap) { tally.yours += 1 }
+    previous = gap
+  }
+
+  tally
+}
+
 // Returns the next position that's listed or touches one that is. It may be off the grid.
 fn Outline.next_beside(self, after: Int) -> Int? {
   earlier(

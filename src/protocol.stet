@@ -1,5 +1,5 @@
 // Parses the lines that a district sends. README.md describes them.
-import ./gaps { GapMap }
+import ./gaps { Duty, GapMap }
 import ./grid { Cell, Coordinate, Plot }
 import ./lineage { Id }
 import ./rejection { Rejection }
@@ -7,6 +7,7 @@ import ./surveys { Area, Name, PatchKey }
 
 pub type Request = query(Query) | begin_survey(revision: Int)
 
+// The `more_` cases aren't requests. They carry what's been worked out into the rest of a reply.
 pub type Query =
   | revision
   | find(district: Name, patch: Name)
@@ -16,6 +17,8 @@ pub type Query =
   | changes(after: Int)
   | gaps(Id)
   | more_gaps(id: Id, map: Frozen<GapMap>, after: Cell)
+  | duties
+  | more_duties(all: Frozen<List<Duty>>, from: Size)
 
 pub type SurveyLine =
   | ground(Plot)
@@ -39,6 +42,7 @@ pub fn parse_request(line: [u8]) -> Request {
     ["ANCESTRY", id] => :query(:ancestry([parse_number(id)]))
     ["CHANGES", after] => :query(:changes(parse_number(after)))
     ["GAPS", id] => :query(:gaps(parse_number(id)))
+    ["DUTIES"] => :query(:duties)
     else => fail Rejection.syntax
   }
 }

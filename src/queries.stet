@@ -1,5 +1,5 @@
 // The requests that only read.
-import ./gaps { GapMap }
+import ./gaps { Duty, GapMap }
 import ./grid { Cell }
 import ./lineage { Id }
 import ./protocol { Query }
@@ -32,6 +32,8 @@ pub fn answer(state: State, caller: Name, query: Query, piece_size: Size) -> Pie
     :gaps(id) if not state.live.has(id) => show(state, id)
     :gaps(id) => list_gaps(state, id, Frozen.of(GapMap.of(state, id)), none, piece_size)
     :more_gaps(id, map, after) => list_gaps(state, id, map, after, piece_size)
+    :duties => list_duties(state, Frozen.of(gaps.duties_of(state, caller)), 0, piece_size)
+    :more_duties(all, from) => list_duties(state, all, from, piece_size)
   }
 }
 
@@ -98,6 +100,17 @@ fn list_gaps(state: State, id: Id, map: Frozen<GapMap>, after: Cell?, piece_size
   }
 
   Piece { lines: "{lines}OK {describe(state, id)}\n" }
+}
+
+fn list_duties(state: State, all: Frozen<List<Duty>>, from: Size, piece_size: Size) -> Piece {
+  var lines = ""
+  for at in from..all.size {
+    duty = all[at]
+    lines.add("DUTY yours={duty.tally.yours} gaps={duty.tally.gaps} {describe(state, duty.id)}\n")
+    if lines.size >= piece_size { return Piece { lines, rest: :more_duties(all, at + 1) } }
+  }
+
+  Piece { lines: "{lines}OK\n" }
 }
 
 fn describe(state: State, id: Id) -> Text {
