@@ -3,20 +3,28 @@ import ./grid { Cell, Plot }
 import ./ground { Ground }
 import ./lineage { Id }
 import ./outline { Outline, Tally }
-import ./state { Parts, State }
+import ./state { Districts, Parts, State }
 import ./surveys { Name }
 import ./territory { Territories }
 
-// All that it takes to list one infestation's gaps.
-pub data GapMap { outline: Outline, surveyed: Ground, territories: Territories }
+// `owner` is the district whose territory has the cell.
+pub data Gap { cell: Cell, owner: Frozen<Name>? }
 
-pub fn GapMap.of(state: State, id: Id) -> GapMap {
-  districts = state.districts.all().to_list()
-  GapMap {
-    outline: outline_of(state.parts, id),
-    surveyed: saved_land(districts.flat_map(((_, district)) => district.plots)),
-    territories: Territories.of(districts),
+// Returns the first `limit` of an infestation's gaps that come after a cell.
+pub fn gaps_of(state: State, id: Id, after: Cell?, limit: Size) -> List<Gap> {
+  cells = cells_of(state.parts, id)
+  window = grid.window_around(cells) else return []
+  outline = Outline.of(cells)
+  surveyed = ground_in(state.districts, window)
+  territories = Territories.of(state.districts, window)
+
+  var gaps = List<Gap>(), previous = after
+  while gaps.size < limit and outline.next_gap(surveyed, previous) is some(cell) {
+    gaps.push(Gap { cell, owner: territories.owner_of(cell) })
+    previous = cell
   }
+
+  gaps
 }
 
 // An infestation that has gaps in a district's territory.
@@ -28,10 +36,10 @@ pub fn duties_of(state: State, district: Name) -> List<Duty> {
   if plots.is_empty() { return [] }
 
   territory = saved_land(plots)
-  surveyed = saved_land(state.districts.all().values().flat_map(it => it.plots))
+  surveyed = ground_in(state.districts, grid.whole)
   var duties = List<Duty>()
   for row in state.live.all() {
-    tally = outline_of(state.parts, row.key()).count_gaps(surveyed, territory)
+    tally = Outline.of(cells_of(state.parts, row.key())).count_gaps(surveyed, territory)
     if tally.yours > 0 {
       duties.push(Duty { id: row.key(), area: row.value().summary.area, tally })
     }
@@ -41,8 +49,16 @@ pub fn duties_of(state: State, district: Name) -> List<Duty> {
   duties
 }
 
-fn outline_of(parts: Parts, id: Id) -> Outline {
-  Outline.of(parts.all_with_key(it => it.infestation, id).values().flat_map(part => part.cells))
+fn cells_of(parts: Parts, id: Id) -> List<Cell> {
+  parts.all_with_key(it => it.infestation, id).values().flat_map(part => part.cells)
+}
+
+// The result is only right about the cells in the window.
+fn ground_in(districts: Districts, window: Plot) -> Ground {
+  var plots = List<Plot>()
+  for row in districts.all() { plots.append(grid.plots_meeting(row.value().plots, window)) }
+
+  saved_land(plots)
 }
 
 fn saved_land(plots: [Plot]) -> Ground {

@@ -63,3 +63,27 @@ pub spec fn Plot.holds(self, cell: Cell) -> Bool {
 pub spec fn covers(plots: [Plot], cell: Cell) -> Bool {
   any plot in plots { plot.holds(cell) }
 }
+
+pub const whole: Plot = Plot {
+  low: Cell { x: -max_coordinate, y: -max_coordinate },
+  high: Cell { x: max_coordinate, y: max_coordinate },
+}
+
+// Returns the smallest plot that holds these cells and those around them, if there are any.
+pub fn window_around(cells: [Cell]) -> Plot? {
+  var low = try cells.first(), high = low
+  for cell in cells {
+    low = Cell { x: min(low.x, cell.x), y: min(low.y, cell.y) }
+    high = Cell { x: max(high.x, cell.x), y: max(high.y, cell.y) }
+  }
+
+  Plot { low: low.surroundings()[0], high: high.surroundings()[8] }
+}
+
+// Returns the plots that have a cell in the window.
+pub fn plots_meeting(plots: [Plot], window: Plot) -> List<Plot> {
+  plots.filter(plot => {
+    max(plot.low.x, window.low.x) <= min(plot.high.x, window.high.x)
+      and max(plot.low.y, window.low.y) <= min(plot.high.y, window.high.y)
+  })
+}

@@ -1,5 +1,5 @@
 // Parses the lines that a district sends. README.md describes them.
-import ./gaps { Duty, GapMap }
+import ./gaps { Duty, Gap }
 import ./grid { Cell, Coordinate, Plot }
 import ./lineage { Id }
 import ./rejection { Rejection }
@@ -15,8 +15,8 @@ pub type Query =
   | parts(id: Id, after: PatchKey?)
   | ancestry(List<Id>)
   | changes(after: Int)
-  | gaps(Id)
-  | more_gaps(id: Id, map: Frozen<GapMap>, after: Cell)
+  | gaps(id: Id, after: Cell?)
+  | more_gaps(id: Id, batch: Frozen<List<Gap>>, from: Size)
   | duties
   | more_duties(all: Frozen<List<Duty>>, from: Size)
 
@@ -41,7 +41,7 @@ pub fn parse_request(line: [u8]) -> Request {
     ["PARTS", id] => :query(:parts(parse_number(id), none))
     ["ANCESTRY", id] => :query(:ancestry([parse_number(id)]))
     ["CHANGES", after] => :query(:changes(parse_number(after)))
-    ["GAPS", id] => :query(:gaps(parse_number(id)))
+    ["GAPS", id] => :query(:gaps(parse_number(id), none))
     ["DUTIES"] => :query(:duties)
     else => fail Rejection.syntax
   }

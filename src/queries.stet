@@ -1,6 +1,5 @@
 // The requests that only read.
-import ./gaps { Duty, GapMap }
-import ./grid { Cell }
+import ./gaps { Duty, Gap }
 import ./lineage { Id }
 import ./protocol { Query }
 import ./rejection { Rejection }
@@ -29,9 +28,11 @@ pub fn answer(state: State, caller: Name, query: Query, piece_size: Size) -> Pie
     :parts(id, after) => list_parts(state, id, after, piece_size)
     :ancestry(ids) => list_ancestry(state, ids, piece_size)
     :changes(after) => list_changes(state, after, piece_size)
-    :gaps(id) if not state.live.has(id) => show(state, id)
-    :gaps(id) => list_gaps(state, id, Frozen.of(GapMap.of(state, id)), none, piece_size)
-    :more_gaps(id, map, after) => list_gaps(state, id, map, after, piece_size)
+    :gaps(id, after) => {
+      batch = gaps.gaps_of(state, id, after, batch_size(piece_size))
+      list_gaps(state, id, Frozen.of(batch), 0, piece_size)
+    }
+    :more_gaps(id, batch, from) => list_gaps(state, id, batch, from, piece_size)
     :duties => list_duties(state, Frozen.of(gaps.duties_of(state, caller)), 0, piece_size)
     :more_duties(all, from) => list_duties(state, all, from, piece_size)
   }
@@ -91,12 +92,27 @@ fn list_changes(state: State, after: Int, piece_size: Size) -> Piece {
   Piece { lines: "{lines}OK {state.last_change}\n" }
 }
 
-fn list_gaps(state: State, id: Id, map: Frozen<GapMap>, after: Cell?, piece_size: Size) -> Piece {
-  var lines = "", previous = after
-  while map.outline.next_gap(map.surveyed, previous) is some(gap) {
-    lines.add("GAP {gap.word()} {map.territories.owner_of(gap) else "?"}\n")
-    if lines.size >= piece_size { return Piece { lines, rest: :more_gaps(id, map, gap) } }
-    previous = gap
+// Finding gaps takes indexes of up to 64 MB, which a slow reader mustn't keep. So they're built
+// again for each batch, and a connection holds just the batch, which is 6 MB for a 64 KB piece.
+fn batch_size(piece_size: Size) -> Size { 4 * piece_size }
+
+fn list_gaps(
+  state: State,
+  id: Id,
+  batch: Frozen<List<Gap>>,
+  from: Size,
+  piece_size: Size,
+) -> Piece {
+  var lines = ""
+  for at in from..batch.size {
+    gap = batch[at]
+    owner: Str = if gap.owner is some(name) { name.value } else { "?" }
+    lines.add("GAP {gap.cell.word()} {owner}\n")
+    if lines.size >= piece_size { return Piece { lines, rest: :more_gaps(id, batch, at + 1) } }
+  }
+
+  if batch.size == batch_size(piece_size) {
+    return Piece { lines, rest: :gaps(id, batch.last()?.cell) }
   }
 
   Piece { lines: "{lines}OK {describe(state, id)}\n" }

@@ -5,12 +5,13 @@ import ./protocol
 import ./queries
 import ./surveys { Name }
 
-// The pieces are small, so that most lists take several.
-fn ask(state: State, district: Name, request: Str) -> Text {
+// The pieces are small, so that most lists take several. With a size of 1, gaps take several
+// batches.
+fn ask(state: State, district: Name, request: Str, piece_size: Size) -> Text {
   :query(query) = protocol.parse_request(request) else panic("it's not a query")
   var reply = "", rest: protocol.Query? = query
   while rest.take() is some(next) {
-    piece = queries.answer(state, district, next, 30)
+    piece = queries.answer(state, district, next, piece_size)
     reply.add(piece.lines)
     rest = piece.rest
   }
@@ -44,7 +45,9 @@ fn check_history(seed: u64) -> Set<Text> {
   var state = State {}
   model.check_history(seed, (district, request) => {
     if request.starts_with("SURVEY") { return file(edit state, district, request) }
-    ask(state, district, request)
+    reply = ask(state, district, request, 30)
+    expect ask(state, district, request, 1) == reply
+    reply
   })
 }
 

@@ -1,8 +1,8 @@
 // Keeps each district off the others' land, and finds whose territory a cell is in.
-import ./grid { Cell }
+import ./grid { Cell, Plot }
 import ./ground { Ground, Strip, strips_of }
 import ./rejection { Rejection }
-import ./state { District, Districts }
+import ./state { Districts }
 import ./surveys { Name }
 
 // Ground on another district's ground is left to be refused as an overlap.
@@ -17,23 +17,26 @@ pub fn check_trespass(districts: Districts, sender: Name, surveyed: Ground, terr
   }
 }
 
-// One row of a plot of territory. `owner` is an index in `names`.
-data Holding { strip: Strip, owner: Size }
+// One row of a plot of territory.
+data Holding { strip: Strip, owner: Frozen<Name> }
 
-pub type Territories { names: List<Name>, holdings: List<Holding> }
+pub type Territories { holdings: List<Holding> }
 
-pub fn Territories.of(districts: [(Name, District)]) -> Territories {
+// The result is only right about the cells in the window.
+pub fn Territories.of(districts: Districts, window: Plot) -> Territories {
   var holdings = List<Holding>()
-  for owner, (_, district) in districts {
-    holdings.append(strips_of(district.territory).map(strip => Holding { strip, owner }))
+  for row in districts.all() {
+    owner = Frozen.of(row.key())
+    strips = strips_of(grid.plots_meeting(row.value().territory, window))
+    holdings.append(strips.map(strip => Holding { strip, owner }))
   }
 
   holdings.sort_by_int(holding => holding.strip.start())
-  Territories { names: districts.map(((name, _)) => copy name), holdings }
+  Territories { holdings }
 }
 
-pub fn Territories.owner_of(self, cell: Cell) -> Str? {
+pub fn Territories.owner_of(self, cell: Cell) -> Frozen<Name>? {
   position = cell.position()
   holding = try @holdings.get(@holdings.partition_point(it => it.strip.end() < position))
-  if holding.strip.start() <= position { @names[holding.owner] } else { none }
+  if holding.strip.start() <= position { holding.owner } else { none }
 }
