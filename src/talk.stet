@@ -29,10 +29,16 @@ const reply_timeout = 10m
 // others'.
 const district_connections: slots.Limit = slots.Limit { name: "connections", max_per_key: 8 }
 
+// How many GAPS, and how many DUTIES, are worked out at once. Each may take about 100 MB.
+const turns_at_once = 2
+
 pub const options: listener.Options = listener.Options {
   files_per_connection: 0,
   memory_per_connection: 8 << 20,  // for the largest survey
   shutdown_timeout: 10s,
+
+  // Otherwise a new connection can wait for every DUTIES that's being worked out, just to sign in.
+  queues_new_callers: false,
 }
 
 pub fn handle_connection(edit connection: listener.Connection, tokens: config.Tokens) {
@@ -83,10 +89,31 @@ fn answer(edit connection: listener.Connection, district: Name, query: Query) {
   snapshot = database.state()
   var rest: Query? = query
   while rest.take() is some(next) {
-    piece = read_piece(snapshot, district, next)
+    piece = match next {
+      :gaps(_, _) => read_in_turn("GAPS", snapshot, district, next)
+      :duties => read_in_turn("DUTIES", snapshot, district, next)
+      else => read_piece(snapshot, district, next)
+    }
+
     connection.send(piece.lines)
     rest = piece.rest
   }
+}
+
+// For a piece that may take indexing the whole region. Each kind has its own line, in which a
+// district holds one place. A turn ends before the piece is sent, so a slow reader holds nobody up.
+fn read_in_turn(kind: Str, snapshot: Frozen<State>, district: Name, query: Query) -> Piece {
+  in_turn("{kind} {district}", 1, () => in_turn(kind, turns_at_once, () => {
+    tasks.isolated(() => read_piece(snapshot, district, query)) catch stop {
+      Log.line("can't answer {kind} for {district}: {stop}")
+      Piece { lines: Rejection.try_later.reply() }
+    }
+  }))
+}
+
+fn in_turn(line: Str, at_once: Int, work: fn() -> Piece) -> Piece {
+  slots.run_when_free(line, () => at_once, reply_timeout, work)
+    else Piece { lines: Rejection.try_later.reply() }
 }
 
 fn read_piece(snapshot: Frozen<State>, district: Name, query: Query) -> Piece {

@@ -74,6 +74,19 @@ def every_survey_is_answered_truthfully(megabytes):
         assert caller.ask(f"CHANGES {last_change}") == f"OK {last_change}"
 
 
+def gaps_that_run_out_of_memory_are_answered():
+    with server(90):  # This has room to index the region's ground, but not its territory too.
+        for district in range(20):
+            ends = f"{district},0 {district},49999"
+            survey = f"SURVEY 1\nGROUND {ends}\nTERRITORY {ends}\nPATCH ends 1 {ends}\nEND"
+            assert Caller(district).ask(survey) == "OK 1"
+
+        caller = Caller(0)
+        assert caller.ask("GAPS 1") == "ERR try-later"
+        assert caller.ask("REVISION") == "OK 1"
+
+
 one_district_cannot_take_every_connection()
+gaps_that_run_out_of_memory_are_answered()
 for limit in range(48, 129, 16):
     every_survey_is_answered_truthfully(limit)
