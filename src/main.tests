@@ -496,6 +496,25 @@ test "a long list of gaps shows one version of the map too" {
   })
 }
 
+test "a long list of duties shows one version of the map too" {
+  with_server(() => {
+    for district in ["west", "east"] { sign_in(district, district) }
+    patches = List.filled_by(3_000, at => "PATCH p{at} 1 9,{2 * at + 1}\n").join("")
+    expect send("east", "SURVEY 1\nTERRITORY 10,0 10,6000\nEND") == "OK 1"
+    expect send("west", "SURVEY 1\nGROUND 0,0 9,6000\n{patches}END") == "OK 1"
+
+    head = write_bytes("east", "DUTIES\n", 0s)
+    expect not head.bytes().contains("OK")
+    scenarios.wait(1s)
+    file_survey("west", 2, [])
+
+    duties =
+      List.filled_by(3_000, at => "DUTY yours=3 gaps=3 {at + 1} open area=1 lead=west parents=-\n")
+    expect (head.bytes() + write_bytes("east", "", 10s).bytes()).utf8_lossy()
+      == "{duties.join("")}OK\n"
+  })
+}
+
 test "a long list of changes shows one version of the map too, though it's read from the disk" {
   with_server(() => {
     for district in ["west", "east"] { sign_in(district, district) }

@@ -42,13 +42,15 @@ def expect(district, request, last_line, listed=0):
     raise AssertionError(f"no reply to {request[:20]!r}")
 
 
-def survey(revision, patches):
-    """Each of the patches' cells is a plot of its own."""
+def survey(revision, patches, is_surveyed=True):
+    """Each of the patches' cells is a plot of its own, of territory and perhaps of ground."""
     lines = [f"SURVEY {revision}"]
     for number, cells in enumerate(patches):
         words = [f"{x - 10**9},{y - 10**9}" for x, y in cells]
-        lines += [f"GROUND {word} {word}" for word in words]
-        lines.append(f"PATCH {name(number)} {AREA} {' '.join(words)}")
+        lines += [f"TERRITORY {word} {word}" for word in words]
+        if is_surveyed:
+            lines += [f"GROUND {word} {word}" for word in words]
+            lines.append(f"PATCH {name(number)} {AREA} {' '.join(words)}")
     return "\n".join(lines + ["END"])
 
 
@@ -64,7 +66,8 @@ try:
         numbers = range(SPOKES)[district * 10_000:][:10_000]
         expect(district, survey(1, map(spoke, numbers)), "OK 1")
 
-    expect(HUB, survey(1, [[(1, 4 * y + 1) for y in range(50_000)]]), "OK 1")
+    hub = [(1, 4 * y + 1) for y in range(50_000)]
+    expect(HUB, survey(1, [hub]), "OK 1")
     expect(HUB + 1, "SURVEY 1\nGROUND 0,0 0,0\nEND", "ERR region-full")
 
     # Just one more patch, and then just one more cell, in a survey that has room for them.
@@ -78,7 +81,7 @@ try:
     expect(0, f"SHOW {whole}", merged)
     expect(0, f"PARTS {whole}", merged, listed=whole)
 
-    expect(HUB, survey(2, []), "OK 2")
+    expect(HUB, survey(2, [hub], is_surveyed=False), "OK 2")
     server.kill()
     server.wait()
     server = start()
@@ -88,6 +91,7 @@ try:
     expect(0, f"FIND {name(0)} {name(0)}", split)
     expect(0, f"ANCESTRY {first}", "OK", listed=first)
     expect(0, "CHANGES 0", f"OK {3 * SPOKES + 2}", listed=whole + SPOKES)
+    expect(HUB, "DUTIES", "OK", listed=SPOKES)
 
     server.terminate()
     assert server.wait(30) == 0
