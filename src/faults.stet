@@ -16,7 +16,7 @@ pub spec fn is_fair(reason: Rejection, survey: Survey, before: State, proposed: 
       or is_region_fault(reason, proposed)
     :trespass(cell, owner) => owner != survey.district
       and before.districts.row(owner) is some(other)
-      and trespasses(survey, other, cell)
+      and trespasses(cell, covers(survey.plots, cell), covers(survey.territory, cell), other)
     :region_full => is_region_fault(reason, proposed)
     :duplicate(_) | :no_ground | :outside(_) => is_own_fault(reason, survey.patches, survey.plots)
     :shared_cell(cell) => saved_map.would_share(cell, before.parts, survey.district, survey.patches)
@@ -24,9 +24,10 @@ pub spec fn is_fair(reason: Rejection, survey: Survey, before: State, proposed: 
   }
 }
 
-spec fn trespasses(survey: Survey, other: District, cell: Cell) -> Bool {
-  (covers(other.territory, cell) and (covers(survey.plots, cell) or covers(survey.territory, cell)))
-    or (covers(other.plots, cell) and covers(survey.territory, cell))
+// Whether taking a cell, as ground or as territory, trespasses on the other district.
+pub spec fn trespasses(cell: Cell, as_ground: Bool, as_territory: Bool, other: District) -> Bool {
+  ((as_ground or as_territory) and covers(other.territory, cell))
+    or (as_territory and covers(other.plots, cell))
 }
 
 pub spec fn is_own_fault(reason: Rejection, patches: [Patch], plots: [Plot]) -> Bool {

@@ -1,11 +1,12 @@
 // Takes a district's new survey into the map.
 import ./faults { is_fair, is_own_fault, is_region_fault }
-import ./grid { Plot }
+import ./grid { Cell, covers, Plot }
 import ./ground { Ground }
 import ./rejection { Rejection }
 import ./restitching
 import ./saved_map {
-  belongs, has_distinct_keys, has_patch, has_same_patches, is_ground_of, is_stitched,
+  belongs, has_distinct_keys, has_sole_owners, has_patch, has_same_patches, is_ground_of,
+  is_stitched,
 }
 import ./state { District, Districts, Part, parts_of, State }
 import ./surveys { Load, Name, Patch, PatchKey, region_quota, Survey }
@@ -18,6 +19,8 @@ pub fn submit(edit state: State, survey: Survey) {
       and (is_stitched(old state) or survey.revision != (old state).revision(survey.district)) {
     is_stitched(state)
   }
+
+  claim if succeeds and has_sole_owners(old state.districts) { has_sole_owners(state.districts) }
 
   // A confirmed survey is saved whole, and every other district's is as it was.
   claim if succeeds {
@@ -99,6 +102,10 @@ fn check_patches(patches: [Patch], plots: [Plot]) -> Ground {
     every i in 0..j { patches[i].name <= patches[j].name }
   }
 
+  claim if succeeds {
+    every cell: Cell { result.holds(cell) == covers(plots, cell) }
+  }
+
   claim if succeeds { has_distinct_keys(patches) }
   claim if fails reason { is_own_fault(reason, patches, plots) }
   claim if succeeds {
@@ -133,6 +140,7 @@ fn district_of(survey: Survey) -> District {
 
 fn region_ground(saved: Districts) -> Ground {
   claim if succeeds { is_ground_of(result, saved) }
+  claim if succeeds { saved_map.has_sole_surveyors(saved) }
   claim if fails reason { is_region_fault(reason, saved) }
   claim if succeeds {
     every reason: Rejection { not is_region_fault(reason, saved) }
@@ -142,7 +150,9 @@ fn region_ground(saved: Districts) -> Ground {
   prove districts == saved.entries().map(row => row.1)  // This is how the claims list them.
   if not total_load(districts).fits(region_quota) { fail Rejection.region_full }
 
-  ground_of(districts.flat_map(district => district.plots))
+  surveyed = ground_of(districts.flat_map(district => district.plots))
+  proof saved_map.plots_apart_have_sole_surveyors(saved)
+  surveyed
 }
 
 fn total_load(districts: [District]) -> Load {

@@ -1,5 +1,4 @@
 import server/saved_state
-import ./grid { Cell }
 import ./model
 import ./protocol
 import ./queries

@@ -2,10 +2,10 @@
 part proofs/saved_map
 
 import ./chains { Chain, connected, joins }
-import ./grid { Cell }
-import ./ground { Ground }
+import ./grid { Cell, covers }
+import ./ground { Ground, plots_holding }
 import ./lineage { Id }
-import ./state { Districts, Lives, Part, Parts, State }
+import ./state { District, Districts, Lives, Part, Parts, State }
 import ./stitching { describes, labeled, leads, Stitched, Summary }
 import ./surveys { Name, Patch, PatchKey }
 
@@ -141,4 +141,39 @@ pub spec fn is_surveyed(cell: Cell, districts: Districts) -> Bool {
 
 pub spec fn is_ground_of(surveyed: Ground, districts: Districts) -> Bool {
   every cell: Cell { surveyed.holds(cell) == is_surveyed(cell, districts) }
+}
+
+// No cell belongs to two districts, whether as ground or as territory.
+pub spec fn has_sole_owners(districts: Districts) -> Bool {
+  every cell: Cell {
+    every a: Name {
+      every b: Name {
+        if owns(a, cell, districts) and owns(b, cell, districts) { a == b }
+      }
+    }
+  }
+}
+
+pub proof fn new_map_has_sole_owners() { claim has_sole_owners(State {}.districts) }
+
+spec fn owns(name: Name, cell: Cell, districts: Districts) -> Bool {
+  has_surveyed(name, cell, districts) or answers_for(name, cell, districts)
+}
+
+pub spec fn has_sole_surveyors(districts: Districts) -> Bool {
+  every cell: Cell {
+    every a: Name {
+      every b: Name {
+        if has_surveyed(a, cell, districts) and has_surveyed(b, cell, districts) { a == b }
+      }
+    }
+  }
+}
+
+spec fn has_surveyed(name: Name, cell: Cell, districts: Districts) -> Bool {
+  districts.row(name) is some(district) and covers(district.plots, cell)
+}
+
+pub spec fn answers_for(name: Name, cell: Cell, districts: Districts) -> Bool {
+  districts.row(name) is some(district) and covers(district.territory, cell)
 }

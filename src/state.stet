@@ -5,7 +5,7 @@ import server/saved_state
 import server/store
 import ./grid { Cell, Plot }
 import ./lineage { Id }
-import ./saved_map { is_stitched }
+import ./saved_map { has_sole_owners, is_stitched }
 import ./stitching { Summary }
 import ./surveys { Area, Load, Name, Patch, PatchKey }
 
@@ -72,9 +72,10 @@ pub State is saved_state.Stored {
     guard_ancestry(before, after, edit tx)
     guard_changes(before, after, edit tx)
 
-    // This would take a second stitching to check, so it's proved of every change and never runs.
+    // These would take the whole region to check, so they're proved of every change and never run.
     if not tx.skips_proof {
       proved require if is_stitched(before) { is_stitched(after) }
+      proved require if has_sole_owners(before.districts) { has_sole_owners(after.districts) }
     }
   }
 }

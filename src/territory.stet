@@ -1,4 +1,5 @@
 // Keeps each district off the others' land, and finds whose territory a cell is in.
+import ./faults { trespasses }
 import ./grid { Cell, Plot }
 import ./ground { Ground, Strip, strips_of }
 import ./rejection { Rejection }
@@ -7,6 +8,23 @@ import ./surveys { Name }
 
 // Ground on another district's ground is left to be refused as an overlap.
 pub fn check_trespass(districts: Districts, sender: Name, surveyed: Ground, territory: Ground) {
+  claim if fails reason {
+    reason is :trespass(cell, owner)
+      and owner != sender
+      and districts.row(owner) is some(other)
+      and trespasses(cell, surveyed.holds(cell), territory.holds(cell), other)
+  }
+
+  claim if succeeds {
+    every owner: Name {
+      if owner != sender and districts.row(owner) is some(other) {
+        every cell: Cell {
+          not trespasses(cell, surveyed.holds(cell), territory.holds(cell), other)
+        }
+      }
+    }
+  }
+
   for row in districts.all() {
     (name, other) = (row.key(), row.value())
     if name == sender { continue }

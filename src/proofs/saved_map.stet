@@ -169,3 +169,34 @@ pub proof fn summaries_carry_over(
     )
   }
 }
+
+pub proof fn plots_apart_have_sole_surveyors(districts: Districts) {
+  require every cell: Cell {
+    plots_holding(districts.entries().map(row => row.1).flat_map(district => district.plots), cell)
+      <= 1
+  }
+
+  claim has_sole_surveyors(districts)
+
+  all = districts.entries().map(row => row.1)
+  prove every cell: Cell { is_surveyed_once(cell, all) } by { surveyors_add_up(cell, all) }
+}
+
+spec fn is_surveyed_once(cell: Cell, all: [District]) -> Bool {
+  every j in 0..all.size {
+    every i in 0..j {
+      not (covers(all[i].plots, cell) and covers(all[j].plots, cell))
+    }
+  }
+}
+
+proof fn surveyors_add_up(cell: Cell, all: [District]) {
+  spec count = plots_holding(all.flat_map(district => district.plots), cell)
+  claim if count == 0 {
+    every district in all { not covers(district.plots, cell) }
+  }
+
+  claim if count <= 1 { is_surveyed_once(cell, all) }
+
+  if all.size > 0 { surveyors_add_up(cell, all[..all.size - 1]) }
+}
