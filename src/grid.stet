@@ -26,6 +26,11 @@ pub fn Cell.at(position: Int) -> Cell? {
   Cell { x: try Coordinate.of(position - y * row_stride), y }
 }
 
+// The order of rising y and then rising x. Every cell comes after none.
+pub spec fn Cell.comes_after(self, other: Cell?) -> Bool {
+  if other is some(cell) { @y > cell.y or (@y == cell.y and @x > cell.x) }
+}
+
 // Two cells touch if they share a side or a corner.
 pub spec fn Cell.is_beside(self, other: Cell) -> Bool {
   -1 <= @x - other.x <= 1 and -1 <= @y - other.y <= 1
@@ -71,6 +76,12 @@ pub const whole: Plot = Plot {
 
 // Returns the smallest plot that holds these cells and those around them, if there are any.
 pub fn window_around(cells: [Cell]) -> Plot? {
+  claim every here in cells {
+    every near: Cell {
+      if here.is_beside(near) { result is some(window) and window.holds(near) }
+    }
+  }
+
   var low = try cells.first(), high = low
   for cell in cells {
     low = Cell { x: min(low.x, cell.x), y: min(low.y, cell.y) }
@@ -82,6 +93,10 @@ pub fn window_around(cells: [Cell]) -> Plot? {
 
 // Returns the plots that have a cell in the window.
 pub fn plots_meeting(plots: [Plot], window: Plot) -> List<Plot> {
+  claim every cell: Cell {
+    if window.holds(cell) { covers(result, cell) == covers(plots, cell) }
+  }
+
   plots.filter(plot => {
     max(plot.low.x, window.low.x) <= min(plot.high.x, window.high.x)
       and max(plot.low.y, window.low.y) <= min(plot.high.y, window.high.y)

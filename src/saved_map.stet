@@ -133,6 +133,32 @@ pub spec fn borders_unsurveyed(cells: [Cell], districts: Districts) -> Bool {
   }
 }
 
+// A gap is a cell that nobody has surveyed, and that touches one of the infestation's listed cells.
+pub spec fn is_gap(cell: Cell, id: Id, state: State) -> Bool {
+  is_touched(cell, id, state.parts) and not is_surveyed(cell, state.districts)
+}
+
+pub spec fn is_touched(cell: Cell, id: Id, parts: Parts) -> Bool {
+  any key: PatchKey {
+    parts.row(key) is some(part)
+      and part.infestation == id
+      and any here in part.cells { here.is_beside(cell) }
+  }
+}
+
+pub proof fn open_exactly_with_a_gap(state: State, id: Id) {
+  require is_stitched(state)
+  claim (state.live.row(id) is some(live) and live.summary.status == :open)
+    == any cell: Cell { is_gap(cell, id, state) }
+
+  members_are_saved(state.parts, id)
+  prove every key: PatchKey {
+    if state.parts.row(key) is some(part) and part.infestation == id {
+      members(state.parts, id).has(as_patch(key, part))
+    }
+  }
+}
+
 pub spec fn is_surveyed(cell: Cell, districts: Districts) -> Bool {
   any name: Name {
     districts.row(name) is some(district) and any plot in district.plots { plot.holds(cell) }
@@ -170,7 +196,7 @@ pub spec fn has_sole_surveyors(districts: Districts) -> Bool {
   }
 }
 
-spec fn has_surveyed(name: Name, cell: Cell, districts: Districts) -> Bool {
+pub spec fn has_surveyed(name: Name, cell: Cell, districts: Districts) -> Bool {
   districts.row(name) is some(district) and covers(district.plots, cell)
 }
 
