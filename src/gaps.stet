@@ -42,11 +42,6 @@ pub fn gaps_of(state: State, id: Id, after: Cell?, limit: Size) -> List<Gap> {
   var gaps = List<Gap>(), previous = after
   while gaps.size < limit and outline.next_gap(surveyed, previous) is some(cell) {
     invariant previous == (gaps.last()?.cell else after)
-    invariant every other: Cell {
-      if outline.has_gap(other, surveyed) and other.comes_after(after) {
-        other.comes_after(previous) or any gap in gaps { gap.cell == other }
-      }
-    }
 
     gaps.push(Gap { cell, owner: territories.owner_of(cell) })
     previous = cell

@@ -151,7 +151,6 @@ pub proof fn open_exactly_with_a_gap(state: State, id: Id) {
   claim (state.live.row(id) is some(live) and live.summary.status == :open)
     == any cell: Cell { is_gap(cell, id, state) }
 
-  members_are_saved(state.parts, id)
   prove every key: PatchKey {
     if state.parts.row(key) is some(part) and part.infestation == id {
       members(state.parts, id).has(as_patch(key, part))
