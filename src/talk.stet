@@ -29,7 +29,7 @@ const reply_timeout = 10m
 // others'.
 const district_connections: slots.Limit = slots.Limit { name: "connections", max_per_key: 8 }
 
-// How many GAPS, and how many DUTIES, are worked out at once. Each may take about 100 MB.
+// How many GAPS, and how many DUTIES, are worked out at once. Each may take about 150 MB.
 const turns_at_once = 2
 
 pub const options: listener.Options = listener.Options {
