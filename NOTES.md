@@ -1,9 +1,12 @@
 # Notes
 
 ## Open questions about the spec
-- **Is it a change of territory alone if the revision also lists a patch's cells in another order?**
-  Here it isn't. Reordering counts as changing the patch, with or without territory, so its
-  infestation is listed in the changes again, with the same identity and line.
+- **Does `MINE` list an infestation in which I once had a part, but have none now?** Here it does, for
+  good, whether it ended or went on without me. Otherwise my copy would keep it as it last was,
+  perhaps as contained. Its parents and children are only listed if I've had a part in them too.
+- **What if my last part left it before the server had `MINE`?** Nothing saved says so. Its change
+  from that time is listed for everyone, but a later one isn't listed for me, since that would mean
+  listing new changes for districts that they don't concern. README.md says how to switch safely.
 
 ## Rules that must always hold
 1. Two patches share an identity exactly when a chain of touching patches connects them.
@@ -19,6 +22,9 @@
    exactly when it has one.
 8. No cell belongs to two districts, whether as ground or as territory.
 9. A gap in my territory is always among my duties, and never counted as another district's own.
+10. Every line that I get with `MINE` is one that plain `CHANGES` would give me at that moment.
+11. If I collect the changes with `MINE`, I have every infestation in which I have or have had a
+    part, as it now is. I hear of no others, except in changes saved before the server had `MINE`.
 
 ## Other rules
 - One peer maps one weed.
