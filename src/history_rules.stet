@@ -77,3 +77,16 @@ fn guard_changes(before: State, after: State, edit tx: saved_state.Tx) {
 
   tx.guard_rule("the changes list each infestation once", none_dropped and none_extra)
 }
+
+fn guard_departures(before: State, after: State, edit tx: saved_state.Tx) {
+  are_recorded = after.parts.all_changes(before.parts, (key, was, now) => {
+    id = was?.infestation else return true
+    now?.infestation == id or after.departures.has((key.0, id))
+  })
+
+  are_kept = after.departures.all_old_rows(before.departures, _ => false)
+  tx.guard_rule(
+    "a part that leaves an infestation is remembered for good",
+    are_recorded and are_kept,
+  )
+}

@@ -3,7 +3,7 @@ import ./ground { Ground }
 import ./lineage { Id, Origins }
 import ./rejection { Rejection }
 import ./saved_map { belongs, has_distinct_keys, has_patch, is_ground_of, is_stitched, lists }
-import ./state { Ended, Live, Part, Parts, parts_of, patch_of, State }
+import ./state { Departures, Ended, Live, Part, Parts, parts_of, patch_of, State }
 import ./stitching { Stitched, Summary }
 import ./surveys { Name, Patch, PatchKey }
 import ./grid { Cell }
@@ -41,10 +41,9 @@ pub fn restitch(edit state: State, district: Name, revised: [Patch], surveyed: G
   sources = sources_of(stitched, region.origins)
   ids = lineage.identify(sources, state.last_id)
 
-  var altered = remove_other_parts(edit state.parts, district, revised)
-  altered.add_all(
-    save_parts(edit state.parts, region.patches, stitched.labels.map(label => ids[label]))
-  )
+  patch_ids = stitched.labels.map(label => ids[label])
+  var altered = remove_other_parts(edit state.parts, edit state.departures, district, revised)
+  altered.add_all(save_parts(edit state.parts, edit state.departures, region.patches, patch_ids))
 
   // Endings come first, so that callers hear of a parent before its children.
   end_other_infestations(edit state, ids, sources)
@@ -109,7 +108,12 @@ fn sources_of(stitched: Stitched, origins: [List<Id>]) -> List<List<Id>> {
 }
 
 // Returns the infestations that lost a part.
-fn remove_other_parts(edit parts: Parts, district: Name, kept: [Patch]) -> Set<Id> {
+fn remove_other_parts(
+  edit parts: Parts,
+  edit departures: Departures,
+  district: Name,
+  kept: [Patch],
+) -> Set<Id> {
   claim every key: PatchKey {
     parts.row(key)
       == if key.0 != district or (any patch in kept { patch.name == key.1 }) {
@@ -134,6 +138,7 @@ fn remove_other_parts(edit parts: Parts, district: Name, kept: [Patch]) -> Set<I
 
     if names.has(key.1) { continue }
     parts.remove(key)
+    departures.put((district, part.infestation), ())
     altered.add(part.infestation)
   }
 
@@ -141,7 +146,12 @@ fn remove_other_parts(edit parts: Parts, district: Name, kept: [Patch]) -> Set<I
 }
 
 // `ids` has each patch's infestation. Returns the infestations that have a new or changed part.
-fn save_parts(edit parts: Parts, patches: [Patch], ids: [Id]) -> Set<Id> {
+fn save_parts(
+  edit parts: Parts,
+  edit departures: Departures,
+  patches: [Patch],
+  ids: [Id],
+) -> Set<Id> {
   proved require has_distinct_keys(patches) and ids.size == patches.size
   claim every at, patch in patches {
     has_patch(parts, patch) and parts.row(patch.key())?.infestation == ids[at]
@@ -155,7 +165,12 @@ fn save_parts(edit parts: Parts, patches: [Patch], ids: [Id]) -> Set<Id> {
   for at, patch in patches {
     key = (patch.district, patch.name)
     part = Part { area: patch.area, cells: patch.cells, infestation: ids[at] }
-    if parts.get(key) == part { continue }
+    earlier = parts.get(key)
+    if earlier == part { continue }
+    if earlier?.infestation is some(left) and left != ids[at] {
+      departures.put((patch.district, left), ())
+    }
+
     parts.put(key, part)
     altered.add(ids[at])
   }

@@ -30,6 +30,7 @@ pub data Ended { parents: List<Id>, children: List<Id> }
 pub type Districts = store.Table<Name, District>
 pub type Parts = store.Table<PatchKey, Part, store.InMemory, PartIndexes>
 pub type Lives = store.Table<Id, Live>
+pub type Departures = store.Table<(Name, Id), (), store.OnDisk>
 
 pub type State {
   pub districts: store.Table<Name, District> = store.Table(),
@@ -40,6 +41,10 @@ pub type State {
   // Each infestation, under the number of its latest change. Its earlier changes aren't kept, so
   // nobody who is catching up hears that it's contained after that has stopped being true.
   pub changes: store.Table<Int, Id, store.OnDisk> = store.Table(),
+
+  // Each district, with each infestation that one of its parts has left, as all do when it ends.
+  // Together with `parts`, this says who has ever had a part in what.
+  pub departures: store.Table<(Name, Id), (), store.OnDisk> = store.Table(),
 
   pub last_id: Id = 0,
   pub last_change: Int = 0,
@@ -71,6 +76,7 @@ pub State is saved_state.Stored {
 
     guard_ancestry(before, after, edit tx)
     guard_changes(before, after, edit tx)
+    guard_departures(before, after, edit tx)
 
     // These would take the whole region to check, so they're proved of every change and never run.
     if not tx.skips_proof {

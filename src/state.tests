@@ -9,6 +9,7 @@ fn small_map() -> State {
   state.parts.put(("west", "ditch"), Part { area: 5, cells: [], infestation: 2 })
   state.live.put(2, Live { summary, parents: [1], change: 3 })
   state.ended.put(1, Ended { parents: [], children: [2] })
+  state.departures.put(("west", 1), ())
   state.changes.put(2, 1)
   state.changes.put(3, 2)
   state
@@ -64,6 +65,7 @@ fn hand_on(edit state: State) {
   state.ended.put(2, Ended { parents: [1], children: [3] })
   state.live.put(3, Live { summary, parents: [2], change: 5 })
   state.parts.put(("west", "ditch"), Part { area: 5, cells: [], infestation: 3 })
+  state.departures.put(("west", 2), ())
   state.changes.remove(3)
   state.changes.put(4, 2)
   state.changes.put(5, 3)
@@ -127,4 +129,10 @@ test "a part can't change unannounced" {
   moved = Part { area: 5, cells: [Cell { x: 0, y: 0 }], infestation: 2 }
   expect rule_broken_by(state => state.parts.put(("west", "ditch"), moved))
     == "an infestation whose parts change is announced"
+}
+
+test "a district's part in an infestation can't be forgotten, as it ends or later" {
+  id = each(1, 2)
+  expect rule_broken_in_handing_on(state => state.departures.remove(("west", id)))
+    == "a part that leaves an infestation is remembered for good"
 }
