@@ -516,17 +516,19 @@ test "a long list of duties shows one version of the map too" {
 }
 
 test "a long list of changes shows one version of the map too, though it's read from the disk" {
+  (reader, request) = each(("east", "CHANGES 0\n"), ("west", "CHANGES 0 MINE\n"))
   with_server(() => {
-    for district in ["west", "east"] { sign_in(district, district) }
+    sign_in("west", "west")
+    sign_in("reader", reader)
     patches = List.filled_by(3_000, at => "PATCH p{at} 1\n").join("")
     expect send("west", "SURVEY 1\nGROUND 0,0 9,9\n{patches}END") == "OK 1"
 
-    head = write_bytes("east", "CHANGES 0\n", 0s)
+    head = write_bytes("reader", request, 0s)
     expect not head.bytes().contains("OK")
     scenarios.wait(1s)
     file_survey("west", 2, [])
 
-    whole = (head.bytes() + write_bytes("east", "", 10s).bytes()).utf8_lossy()
+    whole = (head.bytes() + write_bytes("reader", "", 10s).bytes()).utf8_lossy()
     expect whole.count("CHANGE ") == 3_000 and whole.count(" contained ") == 3_000
     expect whole.ends_with("\nOK 3000\n")
   })
@@ -622,5 +624,93 @@ test "three districts follow their gaps and duties, as land is surveyed and chan
     expect send_survey("west-2", 2, [west]) == "OK 2"
     expect send("west-2", "GAPS 2") == "OK 2 ended parents=- children=-"
     expect send("west-2", "DUTIES") == "OK"
+  })
+}
+
+test "three districts follow just their own infestations" {
+  settings = ["--listen", "127.0.0.1:8090", "{tokens},north:secret-token-of-north"]
+  scenarios.run(main, settings: settings, () => {
+    for district in ["west", "east", "north"] { sign_in(district, district) }
+    expect send("west", "CHANGES 0 MINE") == "OK 0"
+    file_survey("west", 1, ["ditch 30 9,2", "verge 20 9,7"])
+    expect send("east", "CHANGES 0 MINE") == "OK 2"
+    expect send("west", "CHANGES 0 MINE") == """
+      CHANGE 1 1 open area=30 lead=west parents=-
+      CHANGE 2 2 open area=20 lead=west parents=-
+      OK 2
+      """
+
+    // A duty isn't a part.
+    east = "TERRITORY 10,0 19,9\nPATCH bank 10 10,2\nPATCH pond 5"
+    expect send_survey("east", 1, [east, "GROUND 10,0 19,4"]) == "OK 1"
+    expect send("east", "DUTIES") == "DUTY yours=3 gaps=3 2 open area=20 lead=west parents=-\nOK"
+    third = "CHANGE 3 1 contained area=40 lead=west parents=-\n"
+    fourth = "CHANGE 4 3 contained area=5 lead=east parents=-\n"
+    expect send("east", "CHANGES 0 MINE") == "{third}{fourth}OK 4"
+    expect send("west", "CHANGES 2 MINE") == "{third}OK 4"
+
+    // It doesn't matter who leads.
+    file_survey("west", 2, ["ditch 8 9,2", "verge 20 9,7"])
+    fifth = "CHANGE 5 1 contained area=18 lead=east parents=-\n"
+    for district in ["west", "east"] { expect send(district, "CHANGES 4 MINE") == "{fifth}OK 5" }
+    expect send("north", "CHANGES 4 MINE") == "OK 5"
+
+    // Nor whose survey made the change.
+    expect send_survey("east", 2, [east, "GROUND 10,0 19,9"]) == "OK 2"
+    sixth = "CHANGE 6 2 contained area=20 lead=west parents=-\n"
+    expect send("west", "CHANGES 5 MINE") == "{sixth}OK 6"
+    expect send("east", "CHANGES 5 MINE") == "OK 6"
+
+    scenarios.kill()
+    start([])
+    for district in ["west", "east", "north"] { sign_in("{district}-2", district) }
+    expect send("north-2", "CHANGES 0") == "{fourth}{fifth}{sixth}OK 6"
+    expect send("west-2", "CHANGES 0 MINE") == "{fifth}{sixth}OK 6"
+    expect send("east-2", "CHANGES 0 MINE") == "{fourth}{fifth}OK 6"
+
+    expect send("west-2", "CHANGES 7 MINE") == "ERR unknown"
+    expect send("west-2", "CHANGES 6 MINE") == "OK 6"
+    for at, line in ["CHANGES MINE", "CHANGES 0 west", "CHANGES 0 MINE east"] {
+      sign_in("{at}", "west")
+      expect_closed("{at}", line, "ERR syntax")
+    }
+  })
+}
+
+test "a district hears that its infestation has ended, but not of relatives that were never its own" {
+  with_server(() => {
+    for district in drafts.districts { sign_in(district, district) }
+    file_survey("west", 1, ["ditch 30 9,2", "verge 20 9,7"])
+    file_survey("east", 1, ["bank 45 10,2 10,7", "pond 5"])
+    file_survey("east", 2, [])
+    expect send("east", "CHANGES 0 MINE") == """
+      CHANGE 7 3 ended parents=1,2 children=5,6
+      CHANGE 8 4 ended parents=- children=-
+      OK 10
+      """
+
+    expect send("west", "CHANGES 0 MINE")
+      == send("west", "CHANGES 0").replace("CHANGE 8 4 ended parents=- children=-\n", "")
+    expect send("middle", "CHANGES 0 MINE") == "OK 10"
+  })
+}
+
+test "a district that has left an infestation isn't left thinking that it's still contained" {
+  with_server(() => {
+    for district in ["west", "east"] { sign_in(district, district) }
+    file_survey("west", 1, ["ditch 30 9,2"])
+    file_survey("east", 1, ["bank 10 10,2"])
+    file_survey("west", 2, [])
+    expect send("west", "CHANGES 2 MINE")
+      == "CHANGE 3 1 contained area=10 lead=east parents=-\nOK 3"
+
+    file_survey("east", 2, ["bank 10 10,2 19,2"])
+    power_loss()
+    start([])
+    sign_in("later", "west")
+    for after in 0..=3 {
+      expect send("later", "CHANGES {after} MINE")
+        == "CHANGE 4 1 open area=10 lead=east parents=-\nOK 4"
+    }
   })
 }

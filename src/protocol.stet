@@ -15,6 +15,7 @@ pub type Query =
   | parts(id: Id, after: PatchKey?)
   | ancestry(List<Id>)
   | changes(after: Int)
+  | own_changes(after: Int)
   | gaps(id: Id, after: Cell?)
   | more_gaps(id: Id, batch: Frozen<List<Gap>>, from: Size)
   | duties
@@ -41,6 +42,7 @@ pub fn parse_request(line: [u8]) -> Request {
     ["PARTS", id] => :query(:parts(parse_number(id), none))
     ["ANCESTRY", id] => :query(:ancestry([parse_number(id)]))
     ["CHANGES", after] => :query(:changes(parse_number(after)))
+    ["CHANGES", after, "MINE"] => :query(:own_changes(parse_number(after)))
     ["GAPS", id] => :query(:gaps(parse_number(id), none))
     ["DUTIES"] => :query(:duties)
     else => fail Rejection.syntax

@@ -28,3 +28,8 @@ test "a malformed request is refused" {
   line = each("", "END", "revision", "SURVEY", "SURVEY -1", "SURVEY 9223372036854775808")
   expect parse_request(line) fails :syntax
 }
+
+test "only MINE can follow the number in CHANGES" {
+  line = each("MINE", "MINE 0", "-1 MINE", "0 mine", "0 west", "0 MINE east", "0 MINE MINE")
+  expect parse_request("CHANGES {line}") fails :syntax
+}

@@ -1,4 +1,5 @@
 // The requests that only read.
+import ./following
 import ./gaps { Duty, Gap }
 import ./lineage { Id }
 import ./protocol { Query }
@@ -28,6 +29,7 @@ pub fn answer(state: State, caller: Name, query: Query, piece_size: Size) -> Pie
     :parts(id, after) => list_parts(state, id, after, piece_size)
     :ancestry(ids) => list_ancestry(state, ids, piece_size)
     :changes(after) => list_changes(state, after, piece_size)
+    :own_changes(after) => list_own_changes(state, caller, after, piece_size)
     :gaps(id, after) => {
       batch = gaps.gaps_of(state, id, after, batch_size(piece_size))
       list_gaps(state, id, Frozen.of(batch), 0, piece_size)
@@ -85,11 +87,31 @@ fn list_changes(state: State, after: Int, piece_size: Size) -> Piece {
 
   var lines = ""
   for row in state.changes.all().after(after) {
-    lines.add("CHANGE {row.key()} {describe(state, row.value())}\n")
+    lines.add(change_line(state, row.key(), row.value()))
     if lines.size >= piece_size { return Piece { lines, rest: :changes(row.key()) } }
   }
 
   Piece { lines: "{lines}OK {state.last_change}\n" }
+}
+
+// A piece looks at one batch of changes, so that no read goes through the whole history. It's empty
+// if they're all other districts'.
+fn list_own_changes(state: State, caller: Name, after: Int, piece_size: Size) -> Piece {
+  if after > state.last_change { fail Rejection.unknown }
+
+  batch = following.changes_of(state, caller, after, piece_size / 8)
+  var lines = ""
+  for change in batch.changes {
+    lines.add(change_line(state, change.number, change.id))
+    if lines.size >= piece_size { return Piece { lines, rest: :own_changes(change.number) } }
+  }
+
+  if batch.through < state.last_change { return Piece { lines, rest: :own_changes(batch.through) } }
+  Piece { lines: "{lines}OK {state.last_change}\n" }
+}
+
+fn change_line(state: State, number: Int, id: Id) -> Text {
+  "CHANGE {number} {describe(state, id)}\n"
 }
 
 // Finding gaps takes indexes of up to 64 MB, which a slow reader mustn't keep. So they're built
