@@ -714,3 +714,25 @@ test "a district that has left an infestation isn't left thinking that it's stil
     }
   })
 }
+
+test "a district that follows its changes while a survey is saved gets all of that survey's or none" {
+  with_server(() => {
+    for district in ["west", "east"] { sign_in(district, district) }
+    file_survey("west", 1, ["ditch 30 9,2", "verge 20 9,7"])
+    (_, seen) = simulate(
+      only: [],
+      () => tasks.all(
+        () => file_survey("east", 1, ["bank 45 10,2 10,7", "pond 5"]),
+        () => send("west", "CHANGES 2 MINE"),
+      ),
+    )
+
+    merged = """
+      CHANGE 3 1 ended parents=- children=3
+      CHANGE 4 2 ended parents=- children=3
+      CHANGE 5 3 contained area=95 lead=west parents=1,2
+      OK 6
+      """
+    expect seen == merged or (seen == "OK 2" and send("west", "CHANGES 2 MINE") == merged)
+  })
+}

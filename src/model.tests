@@ -159,6 +159,30 @@ fn Collector.collect(edit self, changes: Str, history: History) {
   }
 }
 
+// A district that knows only what CHANGES MINE has told it. `own` has each identity that FIND has
+// ever given one of its patches.
+data Follower {
+  district: Name,
+  own: Set<Int> = Set(),
+  descriptions: Map<Int, Text> = Map(),
+  after: Int = 0,
+}
+
+// Its reply is the plain one, without the infestations that have only been other districts'.
+fn Follower.collect(edit self, mine: Str, plain: Str, history: History) {
+  expect mine.lines() == plain.lines().filter(line => {
+    line.strip_prefix("CHANGE ") is not some(change) or @own.has(number_in(change))
+  })
+
+  for line in mine.lines() {
+    @after = number_in(line)
+    change = line.strip_prefix("CHANGE ") else continue
+    @descriptions[number_in(change)] = change.trim_prefix("{@after} ")
+  }
+
+  expect @descriptions == Map.of(@own.keys(), id => (id, copy history.descriptions[id]))
+}
+
 // Half are new and made with care. The rest have a slip, or were sent before, or both.
 fn next_draft(edit rng: random.Rng, model: Model, sent: [Draft]) -> Draft {
   earlier = if rng.below(4) == 0 { rng.choice(sent.last_items(6)) } else { none }
@@ -172,6 +196,7 @@ fn next_draft(edit rng: random.Rng, model: Model, sent: [Draft]) -> Draft {
 pub fn check_history<E>(seed: u64, ask: fn(Name, Str) -> Text fails E) -> Set<Text> {
   var rng = random.new(seed), model = Model {}, history = History {}
   var collector = Collector {}, sent = List<Draft>(), kinds = Set<Text>()
+  var followers = districts.map(district => Follower { district })
   for _ in 0..24 {
     draft = next_draft(edit rng, model, sent)
     sent.push(draft)
@@ -206,6 +231,14 @@ pub fn check_history<E>(seed: u64, ask: fn(Name, Str) -> Text fails E) -> Set<Te
     if rng.below(2) == 0 {
       collector.collect(ask("west", "CHANGES {collector.after}"), history)
       expect collector.descriptions == history.descriptions
+    }
+
+    for edit follower in followers {
+      (district, request) = (copy follower.district, "CHANGES {follower.after}")
+      follower.own.extend(model.found.filter(it => it.patch.district == district).map(it => it.id))
+      if rng.below(3) == 0 {
+        follower.collect(ask(district, "{request} MINE"), ask(district, request), history)
+      }
     }
   }
 

@@ -45,7 +45,7 @@ fn check_history(seed: u64) -> Set<Text> {
   model.check_history(seed, (district, request) => {
     if request.starts_with("SURVEY") { return file(edit state, district, request) }
     reply = ask(state, district, request, 30)
-    expect ask(state, district, request, 1) == reply
+    for piece_size in [1, 200] { expect ask(state, district, request, piece_size) == reply }
     reply
   })
 }
