@@ -14,7 +14,11 @@ pub fn changes_of(state: State, district: Name, after: Int, limit: Size) -> Batc
   var changes = List<Change>(), seen = 0
   for row in state.changes.all().after(after) {
     (number, id) = (row.key(), row.value())
-    if own.has(id) or state.departures.has((district, id)) { changes.push(Change { number, id }) }
+    is_tracked = state.first_tracked_change is some(first) and number >= first
+    if not is_tracked or own.has(id) or state.departures.has((district, id)) {
+      changes.push(Change { number, id })
+    }
+
     seen += 1
     if seen >= limit { return Batch { changes, through: number } }
   }

@@ -236,5 +236,6 @@ fn announce(edit state: State, id: Id, previous: Int?) -> Int {
   if previous is some(change) { state.changes.remove(change) }
   state.last_change += 1
   state.changes.insert(state.last_change, id)
+  if state.first_tracked_change is none { state.first_tracked_change = state.last_change }
   state.last_change
 }

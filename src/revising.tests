@@ -92,3 +92,43 @@ test "the region's territory can be filled, but not passed, however full its gro
       == if over > 0 { "ERR region-full" } else { "OK {revision}" }
   }
 }
+
+fn file_patches(edit state: State, district: Name, patches: [Str]) {
+  revision = state.revision(district) + 1
+  ground = if district == "west" { "0,0 9,9" } else { "10,0 19,9" }
+  lines = patches.map(patch => "PATCH {patch}\n").join("")
+  expect file(edit state, district, "SURVEY {revision}\nGROUND {ground}\n{lines}END")
+    == "OK {revision}"
+}
+
+test "changes from before departures were kept are listed for everyone, but later ones aren't" {
+  var state = State {}
+  file_patches(edit state, "west", ["ditch 30 9,2", "pool 1", "verge 20 9,7"])
+  file_patches(edit state, "east", ["bank 10 10,2", "hedge 10 10,7"])
+  file_patches(edit state, "west", ["ditch 30 9,2"])
+
+  // This is how the earlier version's data opens.
+  (state.departures, state.first_tracked_change) =
+    (State {}.departures, State {}.first_tracked_change)
+  for district in ["west", "east", "north"] {
+    expect ask(state, district, "CHANGES 0 MINE", 30) == ask(state, district, "CHANGES 0", 30)
+  }
+
+  // West's part of infestation 1 dates from then, and west hasn't sent a survey since.
+  earlier = """
+    CHANGE 6 2 ended parents=- children=-
+    CHANGE 7 3 contained area=10 lead=east parents=-
+    """
+  file_patches(edit state, "east", ["bank 11 10,2", "hedge 10 10,7"])
+  expect ask(state, "north", "CHANGES 0 MINE", 30) == "{earlier}\nOK 8"
+  expect ask(state, "west", "CHANGES 0 MINE", 30)
+    == "{earlier}\nCHANGE 8 1 contained area=41 lead=west parents=-\nOK 8"
+
+  file_patches(edit state, "east", ["bank 11", "hedge 10 10,7"])
+  expect ask(state, "north", "CHANGES 0 MINE", 30) == "{earlier}\nOK 11"
+  expect ask(state, "west", "CHANGES 7 MINE", 30) == """
+    CHANGE 9 1 ended parents=- children=4,5
+    CHANGE 10 4 contained area=30 lead=west parents=1
+    OK 11
+    """
+}

@@ -48,6 +48,10 @@ pub type State {
 
   pub last_id: Id = 0,
   pub last_change: Int = 0,
+
+  // The first change that was saved along with its departures. An earlier version kept none, so its
+  // changes may concern anyone.
+  pub first_tracked_change: Int? = none,
 }
 
 pub State is store.Tables
