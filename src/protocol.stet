@@ -1,4 +1,5 @@
 // Parses the lines that a district sends. README.md describes them.
+import ./following { Batch }
 import ./gaps { Duty, Gap }
 import ./grid { Cell, Coordinate, Plot }
 import ./lineage { Id }
@@ -16,6 +17,7 @@ pub type Query =
   | ancestry(List<Id>)
   | changes(after: Int)
   | own_changes(after: Int)
+  | more_own_changes(batch: Frozen<Batch>, from: Size)
   | gaps(id: Id, after: Cell?)
   | more_gaps(id: Id, batch: Frozen<List<Gap>>, from: Size)
   | duties

@@ -1,5 +1,5 @@
 // The requests that only read.
-import ./following
+import ./following { Batch }
 import ./gaps { Duty, Gap }
 import ./lineage { Id }
 import ./protocol { Query }
@@ -29,7 +29,12 @@ pub fn answer(state: State, caller: Name, query: Query, piece_size: Size) -> Pie
     :parts(id, after) => list_parts(state, id, after, piece_size)
     :ancestry(ids) => list_ancestry(state, ids, piece_size)
     :changes(after) => list_changes(state, after, piece_size)
-    :own_changes(after) => list_own_changes(state, caller, after, piece_size)
+    :own_changes(after) => {
+      if after > state.last_change { fail Rejection.unknown }
+      batch = following.changes_of(state, caller, after, piece_size)
+      list_own_changes(state, Frozen.of(batch), 0, piece_size)
+    }
+    :more_own_changes(batch, from) => list_own_changes(state, batch, from, piece_size)
     :gaps(id, after) => {
       batch = gaps.gaps_of(state, id, after, batch_size(piece_size))
       list_gaps(state, id, Frozen.of(batch), 0, piece_size)
@@ -94,16 +99,15 @@ fn list_changes(state: State, after: Int, piece_size: Size) -> Piece {
   Piece { lines: "{lines}OK {state.last_change}\n" }
 }
 
-// A piece looks at one batch of changes, so that no read goes through the whole history. It's empty
-// if they're all other districts'.
-fn list_own_changes(state: State, caller: Name, after: Int, piece_size: Size) -> Piece {
-  if after > state.last_change { fail Rejection.unknown }
-
-  batch = following.changes_of(state, caller, after, piece_size / 8)
+// A piece is empty if a whole batch of changes was other districts'.
+fn list_own_changes(state: State, batch: Frozen<Batch>, from: Size, piece_size: Size) -> Piece {
   var lines = ""
-  for change in batch.changes {
-    lines.add(change_line(state, change.number, change.id))
-    if lines.size >= piece_size { return Piece { lines, rest: :own_changes(change.number) } }
+  for at in from..batch.changes.size {
+    (number, id) = batch.changes[at]
+    lines.add(change_line(state, number, id))
+    if lines.size >= piece_size {
+      return Piece { lines, rest: :more_own_changes(batch, at + 1) }
+    }
   }
 
   if batch.through < state.last_change { return Piece { lines, rest: :own_changes(batch.through) } }

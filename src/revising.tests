@@ -132,3 +132,16 @@ test "changes from before departures were kept are listed for everyone, but late
     OK 11
     """
 }
+
+test "a district's few changes are found among its many earlier departures" {
+  var state = State {}
+  file_patches(edit state, "west", ["a 1", "b 1", "c 1", "d 1", "e 1", "f 1"])
+  file_patches(edit state, "west", ["a 1", "f 1"])
+  file_patches(edit state, "east", ["pond 1"])
+  file_patches(edit state, "west", ["a 2"])
+  expect ask(state, "west", "CHANGES 10 MINE", 30) == """
+    CHANGE 12 6 ended parents=- children=-
+    CHANGE 13 1 contained area=2 lead=west parents=-
+    OK 13
+    """
+}
