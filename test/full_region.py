@@ -1,9 +1,11 @@
 #!/usr/bin/env python3
 """Fills the built server to the region's quota, with the longest names and the largest areas. One
-survey then merges every patch in the region, and the next splits them all apart."""
+survey then merges every patch in the region, and the next splits them all apart, while the districts
+follow their own changes."""
 import os
 import socket
 import subprocess
+from concurrent.futures import ThreadPoolExecutor, wait
 
 PORT = int(os.environ["PORT"])
 AREA = 10**12
@@ -40,6 +42,31 @@ def expect(district, request, last_line, listed=0):
                 assert (line, count) == (f"{last_line}\n", listed), (request[:20], line[:200], count)
                 return
     raise AssertionError(f"no reply to {request[:20]!r}")
+
+
+def follow(district, split):
+    """Collects a district's own changes until the split is saved, and checks what it then knows."""
+    after, statuses = 0, {}
+    with socket.create_connection(("127.0.0.1", PORT), timeout=120) as connection:
+        connection.sendall(f"AUTH {token(district)}\n".encode())
+        replies = connection.makefile()
+        assert replies.readline() == f"OK {name(district)}\n"
+        is_saved = False
+        while not is_saved:
+            is_saved = bool(wait([split], timeout=0.5).done)
+            connection.sendall(f"CHANGES {after} MINE\n".encode())
+            while (words := replies.readline().split())[0] == "CHANGE":
+                assert int(words[1]) > after
+                after, statuses[int(words[2])] = int(words[1]), words[3]
+            assert words[0] == "OK", words
+            after = int(words[1])
+
+    whole = SPOKES + 1
+    spokes = range(1, whole)[district * 10_000:][:10_000]
+    expected = {id: "ended" for id in spokes} | {whole + id: "open" for id in spokes}
+    if district <= HUB:
+        expected[whole] = "ended"
+    assert (after, statuses) == (3 * SPOKES + 2, expected), district
 
 
 def survey(revision, patches, is_surveyed=True):
@@ -81,7 +108,12 @@ try:
     expect(0, f"SHOW {whole}", merged)
     expect(0, f"PARTS {whole}", merged, listed=whole)
 
-    expect(HUB, survey(2, [hub], is_surveyed=False), "OK 2")
+    with ThreadPoolExecutor(HUB + 3) as pool:
+        splitting = pool.submit(expect, HUB, survey(2, [hub], is_surveyed=False), "OK 2")
+        followers = [pool.submit(follow, district, splitting) for district in range(HUB + 2)]
+        for task in [splitting] + followers:
+            task.result()
+
     server.kill()
     server.wait()
     server = start()
@@ -91,6 +123,8 @@ try:
     expect(0, f"FIND {name(0)} {name(0)}", split)
     expect(0, f"ANCESTRY {first}", "OK", listed=first)
     expect(0, "CHANGES 0", f"OK {3 * SPOKES + 2}", listed=whole + SPOKES)
+    for district, listed in [(0, 20_001), (HUB, 1), (HUB + 1, 0)]:
+        expect(district, "CHANGES 0 MINE", f"OK {3 * SPOKES + 2}", listed=listed)
     expect(HUB, "DUTIES", "OK", listed=SPOKES)
 
     server.terminate()
