@@ -1,47 +1,127 @@
 // Picks out the changes that concern one district, for CHANGES MINE.
 import ./lineage { Id }
-import ./state { parts_of, State }
+import ./saved_map { has_part_in, is_own }
+import ./state { Departures, Parts, parts_of, State }
 import ./surveys { Name }
 
-// A district's changes up to the number `through`, in order. Each is a number and an identity.
+// Some of the changes up to the number `through`, in order. Each is a number and an identity.
 pub data Batch { changes: List<(Int, Id)>, through: Int }
 
 // Looks at the next `limit` changes after a number, whoever they concern.
 pub fn changes_of(state: State, district: Name, after: Int, limit: Size) -> Batch {
-  var changes = List<(Int, Id)>(), through = state.last_change
-  for row in state.changes.all().after(after) {
-    changes.push((row.key(), row.value()))
-    if changes.size >= limit {
-      through = row.key()
-      break
+  claim is_in_order(result, after, state)
+
+  // A district misses no change to its own infestations, nor any that an earlier version saved.
+  spec first_tracked = state.first_tracked_change
+  claim every number: Int {
+    if after < number <= result.through and state.changes.row(number) is some(id) {
+      result.changes.has((number, id))
+        or (not is_own(id, district, state) and first_tracked is some(first) and first <= number)
     }
   }
 
-  own = own_among(changes.map(change => change.1), state, district)
-  changes.retain(((number, id)) => own.has(id) or not is_tracked(number, state))
-  Batch { changes, through }
+  // It hears of no others.
+  claim every (number, id) in result.changes {
+    is_own(id, district, state) or first_tracked is not some(first) or number < first
+  }
+
+  var batch = next_changes(state, after, limit)
+  own = infestations_of(state.parts, district)
+  left = departures_of(state.departures, district, batch.changes.map(change => change.1))
+  batch.changes.retain(
+    ((number, id)) => own.has(id) or left.has(id) or not is_tracked(number, state)
+  )
+  batch
+}
+
+fn next_changes(state: State, after: Int, limit: Size) -> Batch {
+  claim is_in_order(result, after, state)
+  claim every number: Int {
+    if after < number <= result.through and state.changes.row(number) is some(id) {
+      result.changes.has((number, id))
+    }
+  }
+
+  var changes = List<(Int, Id)>()
+  for row in state.changes.all().after(after) {
+    invariant every (number, id) in changes { number > after and state.changes.row(number) == id }
+    invariant every (number, _) in changes {
+      every later: Int {
+        if _rest.rows_left().has(later) { number < later }
+      }
+    }
+
+    invariant every number: Int {
+      if number > after and state.changes.row(number) is some(id) {
+        changes.has((number, id)) or _rest.rows_left().has(number)
+      }
+    }
+
+    changes.push((row.key(), row.value()))
+    if changes.size >= limit { return Batch { changes, through: row.key() } }
+  }
+
+  Batch { changes, through: state.last_change }
+}
+
+// Its changes are among those that plain CHANGES lists, and in that order. If another batch
+// follows, that begins past them all.
+pub spec fn is_in_order(batch: Batch, after: Int, state: State) -> Bool {
+  (every (number, id) in batch.changes { number > after and state.changes.row(number) == id })
+    and (every j in 0..batch.changes.size {
+      every i in 0..j { batch.changes[i].0 < batch.changes[j].0 }
+    })
+    and (batch.through == state.last_change
+      or (batch.through > after and every (number, _) in batch.changes { number <= batch.through }))
 }
 
 fn is_tracked(change: Int, state: State) -> Bool {
   state.first_tracked_change is some(first) and change >= first
 }
 
-// The infestations in which a district has had a part. The result is only right about those in
+// The infestations that a district's parts have left. The result is only right about those in
 // `ids`.
-fn own_among(ids: [Id], state: State, district: Name) -> Set<Id> {
-  (some(lowest), some(highest)) = (ids.min(), ids.max()) else return Set()
-  var own = Set.of(parts_of(state.parts, district).map(row => row.1.infestation)), steps = 0
-
-  // Walking its departures is much faster than looking up each id, unless it has very many.
-  for row in state.departures.all().from((district, lowest)).through((district, highest)) {
-    if steps == ids.size {
-      own.extend(ids.filter(id => state.departures.has((district, id))))
-      return own
-    }
-
-    own.add(row.key().1)
-    steps += 1
+fn departures_of(departures: Departures, district: Name, ids: [Id]) -> Set<Id> {
+  claim every id in ids {
+    result.has(id) == (departures.row((district, id)) is not none)
   }
 
-  own
+  var left = Set<Id>()
+  (some(lowest), some(highest)) = (ids.min(), ids.max()) else return left
+
+  // One walk is much faster than looking up each id, unless the district has left very many others.
+  for row in departures.all().from((district, lowest)).through((district, highest)) {
+    invariant every id in ids {
+      key = (district, id)
+      left.has(id) == (departures.row(key) is not none and not _rest.rows_left().has(key))
+    }
+
+    if left.size == ids.size { return look_up_each(departures, district, ids) }
+    left.add(row.key().1)
+  }
+
+  left
+}
+
+fn look_up_each(departures: Departures, district: Name, ids: [Id]) -> Set<Id> {
+  claim every id in ids {
+    result.has(id) == (departures.row((district, id)) is not none)
+  }
+
+  var left = Set<Id>()
+  for at, id in ids {
+    invariant every other: Id {
+      left.has(other) == (ids[..at].has(other) and departures.row((district, other)) is not none)
+    }
+
+    if departures.has((district, id)) { left.add(id) }
+  }
+
+  left
+}
+
+fn infestations_of(parts: Parts, district: Name) -> Set<Id> {
+  claim every id: Id { result.has(id) == has_part_in(id, district, parts) }
+
+  Set.of(parts_of(parts, district).map(row => row.1.infestation))
 }

@@ -45,6 +45,15 @@ pub spec fn would_share(cell: Cell, before: Parts, district: Name, revised: [Pat
   }
 }
 
+// The district has a part in the infestation, or is on record as having had one.
+pub spec fn is_own(id: Id, district: Name, state: State) -> Bool {
+  state.departures.row((district, id)) is not none or has_part_in(id, district, state.parts)
+}
+
+pub spec fn has_part_in(id: Id, district: Name, parts: Parts) -> Bool {
+  any key: PatchKey { key.0 == district and parts.row(key)?.infestation == id }
+}
+
 pub spec fn has_distinct_keys(patches: [Patch]) -> Bool {
   every j in 0..patches.size {
     every i in 0..j { patches[i].key() != patches[j].key() }
