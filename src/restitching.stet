@@ -17,6 +17,7 @@ pub fn restitch(edit state: State, district: Name, revised: [Patch], surveyed: G
   proved require is_ground_of(surveyed, state.districts)
   claim identical(state.districts, old state.districts)
   claim if succeeds { is_stitched(state) }
+  claim if succeeds { saved_map.remembers_owners(state, old state) }
   claim if succeeds {
     every patch: Patch {
       has_patch(state.parts, patch) == belongs(patch, old state.parts, district, revised)
@@ -123,6 +124,8 @@ fn remove_other_parts(
       }
   }
 
+  claim saved_map.adds_departures(departures, old departures, parts, old parts)
+
   names = Set.of(kept.map(patch => copy patch.name))
   prove every name: Name {
     names.has(name) == any patch in kept { patch.name == name }
@@ -131,6 +134,7 @@ fn remove_other_parts(
   var altered = Set<Id>()
   own = parts_of(parts, district)
   for done, (key, part) in own {
+    invariant saved_map.adds_departures(departures, old departures, parts, old parts)
     invariant every other: PatchKey {
       is_gone = not names.has(other.1) and any at in 0..done { own[at].0 == other }
       parts.row(other) == if is_gone { none } else { (old parts).row(other) }
@@ -161,8 +165,15 @@ fn save_parts(
     parts.row(key) == (old parts).row(key) or any patch in patches { patch.key() == key }
   }
 
+  claim saved_map.adds_departures(departures, old departures, parts, old parts)
+
   var altered = Set<Id>()
   for at, patch in patches {
+    invariant saved_map.adds_departures(departures, old departures, parts, old parts)
+    invariant every later in at..patches.size {
+      parts.row(patches[later].key()) == (old parts).row(patches[later].key())
+    }
+
     key = (patch.district, patch.name)
     part = Part { area: patch.area, cells: patch.cells, infestation: ids[at] }
     earlier = parts.get(key)

@@ -22,6 +22,9 @@ pub fn submit(edit state: State, survey: Survey) {
 
   claim if succeeds and has_sole_owners(old state.districts) { has_sole_owners(state.districts) }
 
+  // No district stops hearing of an infestation, or begins to without having a part in it.
+  claim if succeeds { saved_map.remembers_owners(state, old state) }
+
   // A confirmed survey is saved whole, and every other district's is as it was.
   claim if succeeds {
     state.districts.row(survey.district) is some(saved)

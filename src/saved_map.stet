@@ -5,7 +5,7 @@ import ./chains { Chain, connected, joins }
 import ./grid { Cell, covers }
 import ./ground { Ground, plots_holding }
 import ./lineage { Id }
-import ./state { District, Districts, Lives, Part, Parts, State }
+import ./state { Departures, District, Districts, Lives, Part, Parts, State }
 import ./stitching { describes, labeled, leads, Stitched, Summary }
 import ./surveys { Name, Patch, PatchKey }
 
@@ -52,6 +52,33 @@ pub spec fn is_own(id: Id, district: Name, state: State) -> Bool {
 
 pub spec fn has_part_in(id: Id, district: Name, parts: Parts) -> Bool {
   any key: PatchKey { key.0 == district and parts.row(key)?.infestation == id }
+}
+
+// The departures are the earlier ones, and one for each part that has left its infestation since.
+pub spec fn adds_departures(
+  now: Departures,
+  earlier: Departures,
+  parts: Parts,
+  before: Parts,
+) -> Bool {
+  every departure: (Name, Id) {
+    (now.row(departure) is not none)
+      == (earlier.row(departure) is not none or any key: PatchKey {
+        key.0 == departure.0
+          and before.row(key)?.infestation == departure.1
+          and parts.row(key)?.infestation != departure.1
+      })
+  }
+}
+
+// A district's own infestations are those that were its own before, and those that it's now in.
+pub spec fn remembers_owners(state: State, before: State) -> Bool {
+  every district: Name {
+    every id: Id {
+      is_own(id, district, state)
+        == (is_own(id, district, before) or has_part_in(id, district, state.parts))
+    }
+  }
 }
 
 pub spec fn has_distinct_keys(patches: [Patch]) -> Bool {
