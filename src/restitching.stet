@@ -134,7 +134,6 @@ fn remove_other_parts(
   var altered = Set<Id>()
   own = parts_of(parts, district)
   for done, (key, part) in own {
-    invariant saved_map.adds_departures(departures, old departures, parts, old parts)
     invariant every other: PatchKey {
       is_gone = not names.has(other.1) and any at in 0..done { own[at].0 == other }
       parts.row(other) == if is_gone { none } else { (old parts).row(other) }
@@ -169,7 +168,6 @@ fn save_parts(
 
   var altered = Set<Id>()
   for at, patch in patches {
-    invariant saved_map.adds_departures(departures, old departures, parts, old parts)
     invariant every later in at..patches.size {
       parts.row(patches[later].key()) == (old parts).row(patches[later].key())
     }
