@@ -40,3 +40,54 @@ the examples, west's first survey has `GROUND 0,0 9,9` and `PATCH ditch 30 9,2`.
    `PATCH pond2 5`, ends the infestation with `children=-` and begins one with `parents=-`. NOTES.md
    says the same of land handed to another district. Should callers be able to tell these from
    clearing?
+
+## 2027-01-08, at e839f5a: one small bug
+
+### Bug: long replies are cut short, even for fast readers of a map that isn't changing
+- **Input.** Start a fresh server with `STET_MEMORY=2G` and 40 districts. One sends revisions 1 to 50
+  straight away, which takes under 20 s. Revision R has `GROUND 0,0 9,9` and `PATCH pR_I 1` for each I
+  from 0 to 9999. No more surveys are sent. Each district then asks `CHANGES 0` over and over, and
+  reads as fast as it can.
+- **Right answer.** 500,000 `CHANGE` lines and `OK 990000`, every time. README.md lets a reply end
+  early if it's read slowly while the map changes, and otherwise keeps `try-later` for a fault or a
+  lack of room. The server used under 100 MB, and the disk had plenty.
+- **What it did.** 70 s after the start, all 40 replies ended partway with `ERR try-later`, in both
+  runs. One had been going for just 11 s. This may be what the last review couldn't reproduce.
+- **One caller is enough.** Send just 15 of those revisions, wait 30 s, and read `CHANGES 0` at
+  100 KB/s. It ended with `ERR try-later` after about 80,000 of its 150,000 lines. `CHANGES 0 MINE`
+  and a 10 MB `ANCESTRY` were cut short too, and `ANCESTRY` can't be resumed. It also happens after a
+  restart with no survey at all.
+- **How bad it is.** Nothing was lost, and asking again worked. I only saw it in replies begun in the
+  server's first 70 s, but ran no server for more than a few minutes.
+
+### What else I tried, on the built server
+- 1,200 revisions of 10,000 patches, cells laid out to collide in a hash, and 223 patches that each
+  descend from all 223 before them, for 39 generations. Time, memory and disk stayed small.
+- In a nearly full region: 100 surveys at once, 30 districts joining and leaving one huge infestation
+  at once, 100 readers during merges, an ancestry of 1.4 million, and SIGTERM or a failed write during
+  a merge. After those two, each survey's reply agreed with what was saved.
+- Each data file removed, or with a bit flipped in four places, and a backup copied over newer data
+  in whole or in part. None gave a wrong answer without an error, beyond going back to the backup.
+- Half-closed, abandoned and pipelined connections, a survey sent over 200 s, strangers in every
+  slot, and odd `DISTRICT_TOKENS`.
+
+### For the owner to decide
+I saw each of these, and none is clearly against README.md or NOTES.md.
+
+1. **Renumbering patches invents ancestry, for good.** West sends `GROUND 0,0 9,999`,
+   `PATCH 1 30 9,2` and `PATCH 2 20 9,900`. It clears the first, so its export now calls the other
+   `PATCH 1 20 9,900`. That untouched infestation ends, and gets a new identity with `parents=1,2`, as
+   if the cleared one had merged with it from 900 cells away. Only NOTES.md says that a name carries
+   ancestry. Should README.md tell districts never to reuse one?
+2. **`DUTIES` can be out of date before its first line is sent.** Behind 20 others in a nearly full
+   region, it gave a bare `OK` 20 s after a survey that gave the caller a duty had been confirmed. It
+   shows the map as of the request, where NOTES.md says "when the reply began". With 17 districts
+   asking during a run of merges, a reply took up to 148 s. Which moment is wanted?
+3. **Damaged history looks like a passing fault.** With one bit flipped in a `.table` file, the server
+   starts and confirms a survey, but `CHANGES 0` stops partway with `ERR try-later`, though waiting
+   can't mend it. Should callers get another error?
+4. **2 GB has room for 128 connections,** which README.md doesn't say. The 129th gets `ERR try-later`,
+   so 16 districts that each keep their eight would shut out the rest. Should each be sure of one?
+5. **A server that's short of memory can't be emptied.** With a nearly full region in 400 MB, even an
+   empty survey gets `ERR try-later`, so a district can't withdraw mistaken ground until the operator
+   adds memory. Is that acceptable?
