@@ -1,12 +1,7 @@
 # Notes
 
 ## Open questions about the spec
-- **Does `MINE` list an infestation in which I once had a part, but have none now?** Here it does, for
-  good, whether it ended or went on without me. Otherwise my copy would keep it as it last was,
-  perhaps as contained. Its parents and children are only listed if I've had a part in them too.
-- **What if my last part left it before the server had `MINE`?** Nothing saved says so. Its change
-  from that time is listed for everyone, but a later one isn't listed for me, since that would mean
-  listing new changes for districts that they don't concern. README.md says how to switch safely.
+None.
 
 ## Rules that must always hold
 1. Two patches share an identity exactly when a chain of touching patches connects them.
@@ -25,6 +20,7 @@
 10. Every line that I get with `MINE` is one that plain `CHANGES` would give me at that moment.
 11. If I collect the changes with `MINE`, I have every infestation in which I have or have had a
     part, as it now is. I hear of no others, except in changes saved before the server had `MINE`.
+    A part that left before then doesn't count.
 
 ## Other rules
 - One peer maps one weed.
@@ -40,8 +36,9 @@
 - Two patches of one district are joined if their cells touch, just as those of two districts are.
 - Districts are trusted to list every border cell of a patch. One that lists none is contained, even
   on ground that's all edge.
-- Each query is answered from the map as it was when the reply began, even if a survey opens an
-  infestation while the reply is being read.
+- A reply may show the map as of its request, even if a survey opens an infestation while it waits
+  its turn or is being read.
+- `MINE` lists an infestation's parents and children only if I've had a part in them too.
 - When memory is short, even a survey that only withdraws patches may be turned away.
 - The grid's outer edge has no other side, so it doesn't leave an infestation open.
 - An infestation keeps its identity as it grows, shrinks or gains a newly reported patch.
