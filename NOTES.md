@@ -22,6 +22,8 @@ None.
     part, as it now is. I hear of no others, except in changes saved before the server had `MINE`.
     A part that left before then doesn't count.
 
+Restoring a backup takes the history back with it, so rules 5, 6 and 11 don't reach across a restore.
+
 ## Other rules
 - One peer maps one weed.
 - Cells that meet only at a corner touch.

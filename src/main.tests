@@ -736,3 +736,39 @@ test "a district that follows its changes while a survey is saved gets all of th
     expect seen == merged or (seen == "OK 2" and send("west", "CHANGES 2 MINE") == merged)
   })
 }
+
+test "districts that follow README.md's rule after a restore have the map as it is" {
+  settings = ["--listen", "127.0.0.1:8090", "{tokens},north:secret-token-of-north"]
+  scenarios.run(main, settings: settings, () => {
+    sign_in("west", "west")
+    file_survey("west", 1, ["ditch 30 9,2"])
+    send_sigterm()
+    backup = saved_files()
+
+    start([])
+    sign_in("east", "east")
+    file_survey("east", 1, [])
+    contained = "1 contained area=30 lead=west parents=-"
+    expect send("east", "CHANGES 0") == "CHANGE 2 {contained}\nOK 2"
+
+    send_sigterm()
+    for path, _ in saved_files() { scenarios.remove_file(path) }
+    for path, contents in backup { scenarios.write_file(path, contents) }
+    start([])
+    for district in ["west", "east", "north"] { sign_in("{district}-2", district) }
+    expect send_survey("north-2", 1, ["GROUND 0,100 9,109", "PATCH pond 5"]) == "OK 1"
+
+    expect send("west-2", "CHANGES 0") == """
+      CHANGE 1 1 open area=30 lead=west parents=-
+      CHANGE 2 2 contained area=5 lead=north parents=-
+      OK 2
+      """
+    expect send("west-2", "REVISION") == "OK 1"
+    expect send("west-2", survey_text("west", 2, ["ditch 30 9,2"])) == "OK 2"
+    expect send("east-2", "REVISION") == "OK 0"
+    expect send("east-2", survey_text("east", 1, [])) == "OK 1"
+    expect send("west-2", "CHANGES 2") == "CHANGE 3 {contained}\nOK 3"
+  })
+}
+
+fn saved_files() -> Map<Text, List<u8>> { scenarios.main_host().edit_disk(disk => copy disk.files) }
