@@ -32,8 +32,7 @@ Restoring a backup takes the history back with it, so rules 5, 6 and 11 don't re
   sorts first.
 - Nobody keeps the identity in a merge or a split. The results get new identities, and the old ones
   become their parents.
-- A revised patch continues each of its district's that had the same name or any of the same cells.
-  So a piece that splits off with a new name and none of the old cells brings no ancestry with it.
+- A piece that splits off with a new name and none of the old cells brings no ancestry with it.
   If a district swaps two patches' names, both identities end, and each new one descends from both.
 - Two patches of one district are joined if their cells touch, just as those of two districts are.
 - Districts are trusted to list every border cell of a patch. One that lists none is contained, even

@@ -772,3 +772,42 @@ test "districts that follow README.md's rule after a restore have the map as it 
 }
 
 fn saved_files() -> Map<Text, List<u8>> { scenarios.main_host().edit_disk(disk => copy disk.files) }
+
+test "a patch keeps its identity when another is cleared, unless it takes that one's name" {
+  (name, changes, found) = each(
+    ("2", "CHANGE 3 1 ended parents=- children=-\nOK 3", "2 open area=20 lead=west parents=-"),
+    (
+      "1",
+      """
+        CHANGE 3 1 ended parents=- children=3
+        CHANGE 4 2 ended parents=- children=3
+        CHANGE 5 3 open area=20 lead=west parents=1,2
+        OK 5
+        """,
+      "3 open area=20 lead=west parents=1,2",
+    ),
+  )
+  with_server(() => {
+    sign_in("west", "west")
+    ground = "GROUND 0,0 9,999"
+    expect send_survey("west", 1, [ground, "PATCH 1 30 9,2", "PATCH 2 20 9,900"]) == "OK 1"
+    expect send_survey("west", 2, [ground, "PATCH {name} 20 9,900"]) == "OK 2"
+    expect send("west", "CHANGES 2") == changes
+    expect send("west", "FIND west {name}") == "OK {found}"
+  })
+}
+
+test "renaming a patch that lists no cells reads as clearing, and so does handing one over" {
+  with_server(() => {
+    for district in ["west", "east"] { sign_in(district, district) }
+    file_survey("west", 1, ["ditch 30 9,2", "pond 5"])
+    file_survey("west", 2, ["ditch 30 9,2", "pool 5"])
+    expect send("west", "SHOW 2") == "OK 2 ended parents=- children=-"
+    expect send("west", "FIND west pool") == "OK 3 contained area=5 lead=west parents=-"
+
+    expect send("west", "SURVEY 3\nEND") == "OK 3"
+    expect send_survey("east", 1, ["GROUND 0,0 9,9", "PATCH ditch 30 9,2"]) == "OK 1"
+    expect send("east", "SHOW 1") == "OK 1 ended parents=- children=-"
+    expect send("east", "FIND east ditch") == "OK 4 open area=30 lead=east parents=-"
+  })
+}
