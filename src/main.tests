@@ -811,3 +811,47 @@ test "renaming a patch that lists no cells reads as clearing, and so does handin
     expect send("east", "FIND east ditch") == "OK 4 open area=30 lead=east parents=-"
   })
 }
+
+// Leaves a server that has just started, and that will rewrite its history's files in a minute.
+// West's `count` patches have merged into the identity `count + 1`, and split again.
+fn restart_with_history(count: Size) {
+  land = "GROUND 0,0 9,{2 * count}\nTERRITORY 10,0 10,{2 * count}"
+  apart = List.filled_by(count, at => "PATCH p{at} 1 9,{2 * at + 1}").join("\n")
+  merged = "PATCH p0 1{List.filled_by(count, at => " 9,{2 * at + 1}").join("")}"
+  sign_in("early", "west")
+  expect send_survey("early", 1, [land, apart]) == "OK 1"
+  expect send_survey("early", 2, [land, merged]) == "OK 2"
+  scenarios.wait(70s)
+
+  sign_in("late", "west")
+  expect send_survey("late", 3, [land, apart]) == "OK 3"
+  scenarios.kill()
+  start([])
+}
+
+fn history_files() -> List<Text> {
+  saved_files().keys().filter(path => path.ends_with(".table"))
+}
+
+// Sends a request, and reads none of its reply yet.
+fn begin_request(connection: Str, request: Str) {
+  expect write_bytes(connection, "{request}\n", 0s).bytes() == []
+}
+
+fn read_reply(connection: Str) -> Text {
+  write_bytes(connection, "", 10s).bytes().utf8_lossy().trim_end()
+}
+
+test "a long list of changes is whole, though the store rewrites its files partway through it" {
+  with_server(() => {
+    restart_with_history(2_000)
+    scenarios.wait(30s)
+    sign_in("west", "west")
+    begin_request("west", "CHANGES 0")
+    scenarios.wait(50s)
+
+    reply = read_reply("west")
+    expect reply.lines().last() == "OK 6002"
+    expect reply.count("CHANGE ") == 4_001
+  })
+}
