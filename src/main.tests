@@ -855,3 +855,65 @@ test "a long list of changes is whole, though the store rewrites its files partw
     expect reply.count("CHANGE ") == 4_001
   })
 }
+
+// Asks each kind of query that has a long reply, and calls `meanwhile` while they wait to be read
+// and the store rewrites its files. Returns each reply, with the one that a fast reader got just
+// before.
+fn read_slowly(has_run_for: Duration, meanwhile: fn()) -> List<(Text, Text)> {
+  restart_with_history(2_000)
+  chain = List.filled_by(1_000, at => {
+    "PATCH {at.zero_pad(64)} 1 20,{3 * at} 20,{3 * at + 1} 20,{3 * at + 2}"
+  })
+
+  sign_in("east", "east")
+  expect send_survey("east", 1, ["GROUND 20,0 20,2999", chain.join("\n")]) == "OK 1"
+  scenarios.wait(has_run_for)
+
+  sign_in("middle", "middle")
+  expect send("middle", "SURVEY 1\nEND") == "OK 1"
+  requests = ["CHANGES 0", "CHANGES 0 MINE", "ANCESTRY 2002", "PARTS 4002", "GAPS 4002", "DUTIES"]
+  for request in requests { sign_in(request, "west") }
+  fast = requests.map(request => send(request, request))
+  expect fast.all(reply => reply.size > 70_000 and not reply.contains("ERR"))
+
+  files = history_files()
+  for request in requests { begin_request(request, request) }
+  meanwhile()
+  scenarios.wait(55s)
+  expect not history_files().any(path => files.has(path))
+  List.filled_by(fast.size, at => (read_reply(requests[at]), copy fast[at]))
+}
+
+type IdleEvent = nothing | repeated_survey | refused_survey | unsaved_survey
+
+test "every long reply is whole if no new revision is accepted while it's read" {
+  (has_run_for, event) = (each(20s, 55s), each(IdleEvent.all))
+  with_server(() => {
+    replies = read_slowly(has_run_for, () => match event {
+      :nothing => {}
+      :repeated_survey => { expect send("middle", "SURVEY 1\nEND") == "OK 1" }
+      :refused_survey => {
+        expect send_survey("middle", 2, ["GROUND 0,0 0,0"]) == "ERR overlap 0,0"
+      }
+      :unsaved_survey => {
+        set_disk_fault(:full)
+        expect send_survey("middle", 2, ["GROUND 30,0 30,0", "PATCH pond 5"]) == "ERR try-later"
+        set_disk_fault(:ok)
+      }
+    })
+
+    for (slow, fast) in replies { expect slow == fast }
+  })
+}
+
+// A change of territory alone has no change number, but it does show in GAPS.
+test "a long reply that outlasts its version of the map is cut short, and never goes on in another" {
+  lines = each("TERRITORY 21,0 21,2999", "GROUND 19,0 19,2999\nPATCH bank 5 19,2999")
+  with_server(() => {
+    replies = read_slowly(30s, () => { expect send_survey("middle", 2, [lines]) == "OK 2" })
+    for (slow, fast) in replies {
+      expect slow == fast
+        or (slow.strip_suffix("ERR try-later") is some(head) and fast.starts_with(head))
+    }
+  })
+}
