@@ -21,6 +21,9 @@ None.
 11. If I collect the changes with `MINE`, I have every infestation in which I have or have had a
     part, as it now is. I hear of no others, except in changes saved before the server had `MINE`.
     A part that left before then doesn't count.
+12. A reply that ends in `OK` is complete, and shows the map at one moment, no earlier than my request.
+13. If no new revision is accepted meanwhile, a query's reply is whole, given room, sound data and the
+    time limits.
 
 Restoring a backup takes the history back with it, so rules 5, 6 and 11 don't reach across a restore.
 

@@ -97,6 +97,12 @@ pub fn State.revision(self, district: Name) -> Int {
   @districts.get(district)?.revision else 0
 }
 
+// Only a new revision changes the map, so these name a version of it. The last change doesn't,
+// since ground and territory can change without one.
+pub fn State.revisions(self) -> List<(Name, Int)> {
+  @districts.all().map(row => (row.key(), row.read(district => district.revision)))
+}
+
 pub fn patch_of(key: PatchKey, part: Part) -> Patch {
   Patch { district: key.0, name: key.1, area: part.area, cells: part.cells }
 }

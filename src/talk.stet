@@ -25,6 +25,10 @@ const piece_size = 64 << 10
 // A client that reads slowly keeps an old version of the map in memory, for this long at most.
 const reply_timeout = 10m
 
+// A piece's snapshot may have ended while the last piece was sent, and on a busy server its new one
+// may end too. More failures than that aren't likely to pass.
+const max_read_tries = 3
+
 // This stops one district from taking every connection, or from queuing many surveys ahead of the
 // others'.
 const district_connections: slots.Limit = slots.Limit { name: "connections", max_per_key: 8 }
@@ -86,13 +90,13 @@ fn sign_in(edit connection: listener.Connection, tokens: config.Tokens) -> Name 
 
 // The whole reply comes from one version of the map, whatever is saved while it's being sent.
 fn answer(edit connection: listener.Connection, district: Name, query: Query) {
-  snapshot = database.state()
+  var snapshot = database.state()
   var rest: Query? = query
   while rest.take() is some(next) {
     piece = match next {
       :gaps(_, _) => read_in_turn("GAPS", snapshot, district, next)
       :duties => read_in_turn("DUTIES", snapshot, district, next)
-      else => read_piece(snapshot, district, next)
+      else => read_piece(edit snapshot, district, next)
     }
 
     connection.send(piece.lines)
@@ -104,7 +108,10 @@ fn answer(edit connection: listener.Connection, district: Name, query: Query) {
 // district holds one place. A turn ends before the piece is sent, so a slow reader holds nobody up.
 fn read_in_turn(kind: Str, snapshot: Frozen<State>, district: Name, query: Query) -> Piece {
   in_turn("{kind} {district}", 1, () => in_turn(kind, turns_at_once, () => {
-    tasks.isolated(() => read_piece(snapshot, district, query)) catch stop {
+    tasks.isolated(() => {
+      var own_snapshot = copy snapshot
+      read_piece(edit own_snapshot, district, query)
+    }) catch stop {
       Log.line("can't answer {kind} for {district}: {stop}")
       Piece { lines: Rejection.try_later.reply() }
     }
@@ -116,16 +123,30 @@ fn in_turn(line: Str, at_once: Int, work: fn() -> Piece) -> Piece {
     else Piece { lines: Rejection.try_later.reply() }
 }
 
-fn read_piece(snapshot: Frozen<State>, district: Name, query: Query) -> Piece {
-  store.read_state(snapshot, state => queries.answer(state, district, query, piece_size)) catch e {
-    match e {
-      Rejection(reason) => Piece { lines: reason.reply() }
-      error.Error(failure) => {
-        Log.line("can't read the map: {failure}")
-        Piece { lines: Rejection.try_later.reply() }
+fn read_piece(edit snapshot: Frozen<State>, district: Name, query: Query) -> Piece {
+  for _ in 0..max_read_tries {
+    return store.read_state(snapshot, state => {
+      queries.answer(state, district, query, piece_size)
+    }) catch e {
+      match e {
+        Rejection(reason) => return Piece { lines: reason.reply() }
+        error.Error(failure) => Log.line("can't read the map: {failure}")
       }
+
+      if renew(edit snapshot) { continue } else { break }
     }
   }
+
+  Piece { lines: Rejection.try_later.reply() }
+}
+
+// The store ends old snapshots when it rewrites its files, even if the map hasn't changed. This
+// takes a new one, or returns false if that would show another version of the map.
+fn renew(edit snapshot: Frozen<State>) -> Bool {
+  latest = database.state()
+  if latest.revisions() != snapshot.revisions() { return false }
+  snapshot = latest
+  true
 }
 
 fn read_survey(edit connection: listener.Connection, district: Name, revision: Int) -> Survey {
