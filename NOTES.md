@@ -24,6 +24,8 @@ None.
 12. A reply that ends in `OK` is complete, and shows the map at one moment, no earlier than my request.
 13. If no new revision is accepted meanwhile, a query's reply is whole, given room, sound data and the
     time limits.
+14. While there's a place for every district, others' connections can't shut mine out. No signed-in
+    connection is closed to make room for another.
 
 Restoring a backup takes the history back with it, so rules 5, 6 and 11 don't reach across a restore.
 
@@ -58,4 +60,6 @@ Restoring a backup takes the history back with it, so rules 5, 6 and 11 don't re
 - A repeat of the latest survey is confirmed whatever order its lines and cells are in. It has to
   have the same rectangles: the same ground or territory cut up another way is stale.
 - A survey never expires, and stays, with its territory, even if its district's token is removed.
+- Callers that haven't signed in take no place. The server holds eight times as many connections as it
+  has places, and a flood beyond that may have anyone's new connection refused while it lasts.
 - Any district may read any infestation.

@@ -9,6 +9,7 @@ import server/config
 import server/listener
 import server/saved_state
 import server/saved_state_disk
+import ./places { Places, Seating }
 import ./state { database }
 import ./surveys { Name }
 import ./talk
@@ -34,7 +35,9 @@ fn main() {
 
   data: Path = options.data?.path() else "data"
   with saved_state.Store = saved_state_disk.open_in(database, data, store_options) {
-    database.upkeep().run(() => listen(options.listen, tokens))
+    with Places = Seating(talk.place_count(), tokens.names()) {
+      database.upkeep().run(() => listen(options.listen, tokens))
+    }
   }
 }
 

@@ -9,6 +9,7 @@ import server/listener
 import server/rules
 import server/slots
 import server/store
+import ./places { Places }
 import ./protocol { Query }
 import ./queries { Piece }
 import ./rejection { Rejection }
@@ -29,20 +30,27 @@ const reply_timeout = 10m
 // may end too. More failures than that aren't likely to pass.
 const max_read_tries = 3
 
-// This stops one district from taking every connection, or from queuing many surveys ahead of the
-// others'.
-const district_connections: slots.Limit = slots.Limit { name: "connections", max_per_key: 8 }
-
 // How many GAPS, and how many DUTIES, are worked out at once. Each may take about 150 MB.
 const turns_at_once = 2
 
+const memory_per_place = 8 << 20  // for the largest survey
+
 pub const options: listener.Options = listener.Options {
   files_per_connection: 0,
-  memory_per_connection: 8 << 20,  // for the largest survey
   shutdown_timeout: 10s,
+
+  // A caller needs little until it has one of the places. So the listener takes eight callers for
+  // each, and those that are about to be refused can't crowd out a district whose place is kept.
+  memory_per_connection: memory_per_place / 8,
 
   // Otherwise a new connection can wait for every DUTIES that's being worked out, just to sign in.
   queues_new_callers: false,
+}
+
+// How many connections may be signed in at once.
+pub fn place_count() -> Size {
+  signed_in = listener.Options { ..options, memory_per_connection: memory_per_place }
+  signed_in.effective_max_connections()
 }
 
 pub fn handle_connection(edit connection: listener.Connection, tokens: config.Tokens) {
@@ -58,8 +66,9 @@ fn serve(edit connection: listener.Connection, tokens: config.Tokens) {
   }
 
   district = sign_in(edit connection, tokens)
-  slots.try_run(district_connections, district, () => serve_district(edit connection, district))
-    else fail Rejection.try_later
+  _place = Places.enter(district) else fail Rejection.try_later
+  connection.evict_when_full = :never  // even if it sends a survey very slowly
+  serve_district(edit connection, district)
 }
 
 fn serve_district(edit connection: listener.Connection, district: Name) {
