@@ -1,5 +1,6 @@
 // These tests run the real main on a simulated network, disk and clock.
 import random
+import sim
 import tasks
 import server/scenarios { checkpoint, power_loss, send_sigterm, set_disk_fault, start, write_bytes }
 import ./drafts
@@ -915,5 +916,32 @@ test "a long reply that outlasts its version of the map is cut short, and never 
       expect slow == fast
         or (slow.strip_suffix("ERR try-later") is some(head) and fast.starts_with(head))
     }
+  })
+}
+
+// Stops the server, changes the bytes of its history's file, and starts it again.
+fn restart_with_damage(damage: fn(edit List<u8>)) {
+  send_sigterm()
+  [path] = history_files() else panic("the history should be in one file")
+  var contents = scenarios.read_file_bytes(path) else panic("it was just listed")
+  damage(edit contents)
+  scenarios.write_file(path, contents)
+  start([])
+}
+
+test "a list of changes that reaches damaged history says so, and the connection stays open" {
+  sim.allow_panics(3)  // The store stops a read that meets damage with a panic.
+  with_server(() => {
+    restart_with_history(2_000)
+    scenarios.wait(70s)
+    sign_in("before", "west")
+    sound = send("before", "CHANGES 0")
+
+    restart_with_damage(contents => contents[contents.size / 2] ^= 1)
+    sign_in("west", "west")
+    reply = send("west", "CHANGES 0")
+    expect reply.lines().last() == "ERR damaged"
+    expect sound.starts_with(reply.trim_suffix("ERR damaged"))
+    expect send("west", "REVISION") == "OK 3"
   })
 }
