@@ -753,8 +753,7 @@ test "districts that follow README.md's rule after a restore have the map as it 
     expect send("east", "CHANGES 0") == "CHANGE 2 {contained}\nOK 2"
 
     send_sigterm()
-    for path, _ in saved_files() { scenarios.remove_file(path) }
-    for path, contents in backup { scenarios.write_file(path, contents) }
+    restore(backup)
     start([])
     for district in ["west", "east", "north"] { sign_in("{district}-2", district) }
     expect send_survey("north-2", 1, ["GROUND 0,100 9,109", "PATCH pond 5"]) == "OK 1"
@@ -773,6 +772,11 @@ test "districts that follow README.md's rule after a restore have the map as it 
 }
 
 fn saved_files() -> Map<Text, List<u8>> { scenarios.main_host().edit_disk(disk => copy disk.files) }
+
+fn restore(backup: Map<Text, List<u8>>) {
+  for path, _ in saved_files() { scenarios.remove_file(path) }
+  for path, contents in backup { scenarios.write_file(path, contents) }
+}
 
 test "a patch keeps its identity when another is cleared, unless it takes that one's name" {
   (name, changes, found) = each(
@@ -919,14 +923,12 @@ test "a long reply that outlasts its version of the map is cut short, and never 
   })
 }
 
-// Stops the server, changes the bytes of its history's file, and starts it again.
-fn restart_with_damage(damage: fn(edit List<u8>)) {
-  send_sigterm()
+// Flips a bit that's this far through the history's file.
+fn damage_history(percent: Int) {
   [path] = history_files() else panic("the history should be in one file")
   var contents = scenarios.read_file_bytes(path) else panic("it was just listed")
-  damage(edit contents)
+  contents[contents.size * percent / 100] ^= 1
   scenarios.write_file(path, contents)
-  start([])
 }
 
 test "a list of changes that reaches damaged history says so, and the connection stays open" {
@@ -937,11 +939,58 @@ test "a list of changes that reaches damaged history says so, and the connection
     sign_in("before", "west")
     sound = send("before", "CHANGES 0")
 
-    restart_with_damage(contents => contents[contents.size / 2] ^= 1)
+    send_sigterm()
+    damage_history(50)
+    start([])
     sign_in("west", "west")
     reply = send("west", "CHANGES 0")
     expect reply.lines().last() == "ERR damaged"
     expect sound.starts_with(reply.trim_suffix("ERR damaged"))
     expect send("west", "REVISION") == "OK 3"
+  })
+}
+
+test "wherever the damage is, a request gets its sound reply, or the start of it and ERR damaged" {
+  sim.allow_panics(200)
+  queries = ["CHANGES 0", "CHANGES 0 MINE", "ANCESTRY 2002", "SHOW 1", "PARTS 1", "GAPS 1"]
+  with_server(() => {
+    restart_with_history(2_000)
+    scenarios.wait(70s)
+    sign_in("before", "west")
+    sound = queries.map(query => send("before", query))
+    send_sigterm()
+    backup = saved_files()
+
+    var stopped = Set<Text>()
+    for percent in 0..100 by 3 {
+      restore(backup)
+      damage_history(percent)
+      since = checkpoint()
+      start([])
+      if since.exit_codes() == [4] { continue }  // It found the damage as it started.
+
+      (west, repeat) = ("west-{percent}", "repeat-{percent}")
+      for connection in [west, repeat] { sign_in(connection, "west") }
+      for at, query in queries {
+        reply = send(west, query)
+        if reply == sound[at] { continue }
+        expect reply.lines().last() == "ERR damaged"
+        expect sound[at].starts_with(reply.trim_suffix("ERR damaged"))
+        stopped.add(query)
+      }
+
+      replies = tasks.map([west, repeat], connection => send(connection, "SURVEY 4\nEND"))
+      if replies == ["ERR damaged", "ERR damaged"] {
+        expect send(west, "REVISION\nFIND west p0")
+          == "OK 3\nOK 2002 open area=1 lead=west parents=2001"
+        stopped.add("SURVEY")
+      } else {
+        expect replies == ["OK 4", "OK 4"] and send(west, "REVISION") == "OK 4"
+      }
+
+      scenarios.kill()
+    }
+
+    expect stopped.size == queries.size + 1
   })
 }
