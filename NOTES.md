@@ -26,6 +26,8 @@ None.
     time limits.
 14. While there's a place for every district, others' connections can't shut mine out. No signed-in
     connection is closed to make room for another.
+15. A request that can't be done because saved data is found damaged ends with `ERR damaged`, and
+    changes nothing.
 
 Restoring a backup takes the history back with it, so rules 5, 6 and 11 don't reach across a restore.
 

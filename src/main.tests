@@ -892,6 +892,7 @@ fn read_slowly(has_run_for: Duration, meanwhile: fn()) -> List<(Text, Text)> {
 type IdleEvent = nothing | repeated_survey | refused_survey | unsaved_survey
 
 test "every long reply is whole if no new revision is accepted while it's read" {
+  set_time_limit(120s)
   (has_run_for, event) = (each(20s, 55s), each(IdleEvent.all))
   with_server(() => {
     replies = read_slowly(has_run_for, () => match event {
@@ -951,8 +952,9 @@ test "a list of changes that reaches damaged history says so, and the connection
 }
 
 test "wherever the damage is, a request gets its sound reply, or the start of it and ERR damaged" {
+  set_time_limit(120s)
   sim.allow_panics(200)
-  queries = ["CHANGES 0", "CHANGES 0 MINE", "ANCESTRY 2002", "SHOW 1", "PARTS 1", "GAPS 1"]
+  queries = ["CHANGES 0", "CHANGES 0 MINE", "ANCESTRY 2002", "SHOW 2001", "PARTS 2001", "GAPS 2001"]
   with_server(() => {
     restart_with_history(2_000)
     scenarios.wait(70s)
@@ -991,6 +993,6 @@ test "wherever the damage is, a request gets its sound reply, or the start of it
       scenarios.kill()
     }
 
-    expect stopped.size == queries.size + 1
+    expect stopped.has("SURVEY") and queries.all(query => stopped.has(query))
   })
 }

@@ -16,6 +16,7 @@ pub type Rejection =
   | region_full  // The surveys together would be over the region's quota.
   | unknown  // There's no such patch, infestation or change.
   | try_later  // Nothing was done, and the same request may work later.
+  | damaged  // Nothing was done, and the request can't work until a backup is restored.
   | unconfirmed  // The survey may or may not have been saved.
 
 pub fn Rejection.reply(self) -> Text {
@@ -33,6 +34,7 @@ pub fn Rejection.reply(self) -> Text {
     :region_full => "ERR region-full\n"
     :unknown => "ERR unknown\n"
     :try_later => "ERR try-later\n"
+    :damaged => "ERR damaged\n"
     :unconfirmed => "ERR unconfirmed\n"
   }
 }

@@ -139,7 +139,10 @@ fn read_piece(edit snapshot: Frozen<State>, district: Name, query: Query) -> Pie
     }) catch e {
       match e {
         Rejection(reason) => return Piece { lines: reason.reply() }
-        error.Error(failure) => Log.line("can't read the map: {failure}")
+        error.Error(failure) => {
+          Log.line("can't read the map: {failure}")
+          if failure.cause is :damaged { return Piece { lines: Rejection.damaged.reply() } }
+        }
       }
 
       if renew(edit snapshot) { continue } else { break }
@@ -175,14 +178,16 @@ fn save(survey: Survey) -> Text {
   tasks.isolated(() => {
     database.change(rules.no_caller(), (state, _) => revising.submit(edit state, survey))
   }) catch e {
-    had_no_effect = match e {
-      Rejection(reason) => return reason.reply()
-      error.Error(failure) => failure.had_no_effect()
-      tasks.StopReport(stop) => not stop.had_side_effect
+    reason: Rejection = match e {
+      Rejection(refusal) => return refusal.reply()
+      error.Error(failure) if not failure.had_no_effect() => :unconfirmed
+      tasks.StopReport(stop) if stop.had_side_effect => :unconfirmed
+      error.Error(failure) if failure.cause is :damaged => :damaged
+      tasks.StopReport(stop) if stop.code == tasks.damaged_row_code => :damaged
+      else => :try_later
     }
 
     Log.line("can't save the survey from {survey.district}: {e}")
-    reason: Rejection = if had_no_effect { :try_later } else { :unconfirmed }
     return reason.reply()
   }
 
