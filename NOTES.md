@@ -48,6 +48,8 @@ Restoring a backup takes the history back with it, so rules 5, 6 and 11 don't re
   its turn or is being read.
 - `MINE` lists an infestation's parents and children only if I've had a part in them too.
 - When memory is short, even a survey that only withdraws patches may be turned away.
+- If the store has stopped taking surveys, other than for lack of room, the whole history is read
+  before each is answered. It gets `damaged` if any of that is, even if the disk has a second fault.
 - The grid's outer edge has no other side, so it doesn't leave an infestation open.
 - An infestation keeps its identity as it grows, shrinks or gains a newly reported patch.
 - One whose patches are all gone ends with no children, whether they were cleared or their ground

@@ -9,6 +9,7 @@ import server/listener
 import server/rules
 import server/slots
 import server/store
+import ./damage
 import ./places { Places }
 import ./protocol { Query }
 import ./queries { Piece }
@@ -184,6 +185,9 @@ fn save(survey: Survey) -> Text {
       tasks.StopReport(stop) if stop.had_side_effect => :unconfirmed
       error.Error(failure) if failure.cause is :damaged => :damaged
       tasks.StopReport(stop) if stop.code == tasks.damaged_row_code => :damaged
+
+      // In time, a damaged file that can't be merged stops saves, and the error doesn't say why.
+      error.Error(failure) if failure.cause is :down and damage.is_found() => :damaged
       else => :try_later
     }
 
