@@ -65,5 +65,6 @@ Restoring a backup takes the history back with it, so rules 5, 6 and 11 don't re
   have the same rectangles: the same ground or territory cut up another way is stale.
 - A survey never expires, and stays, with its territory, even if its district's token is removed.
 - Callers that haven't signed in take no place. The server holds eight times as many connections as it
-  has places, and a flood beyond that may have anyone's new connection refused while it lasts.
+  has places, if it may open that many files. A flood beyond that may have anyone's new connection
+  refused while it lasts.
 - Any district may read any infestation.
