@@ -6,30 +6,29 @@ None.
 ## Rules that must always hold
 1. Two patches share an identity exactly when a chain of touching patches connects them.
 2. An infestation's area is the exact sum of its parts.
-3. An infestation is never reported as contained while it touches a border whose other side hasn't
-   been surveyed.
+3. An infestation's listed gaps are exactly the unsurveyed cells that it touches, and it's open
+   exactly when it has one. So it's never reported as contained while it touches a border whose other
+   side hasn't been surveyed.
 4. Every infestation has one lead district, and no district has more of it than the lead does.
-5. If I collect the changes, I have every infestation as it now is. Ancestry is never rewritten, and
-   an identity that has ended is never used again.
-6. Only my district can change my survey. It's taken whole or not at all, and once it's confirmed,
+5. If I collect the changes, I have every infestation as it now is. With `MINE`, I get only lines that
+   plain `CHANGES` would give me at that moment, and I have every infestation in which I have or have
+   had a part. I hear of no others, except in changes saved before the server had `MINE`. A part that
+   left before then doesn't count.
+6. Ancestry is never rewritten, and an identity that has ended is never used again.
+7. Only my district can change my survey. It's taken whole or not at all, and once it's confirmed,
    neither a crash nor a late copy of an older one undoes it.
-7. An infestation's listed gaps are exactly the unsurveyed cells that it touches, so it's open
-   exactly when it has one.
 8. No cell belongs to two districts, whether as ground or as territory.
 9. A gap in my territory is always among my duties, and never counted as another district's own.
-10. Every line that I get with `MINE` is one that plain `CHANGES` would give me at that moment.
-11. If I collect the changes with `MINE`, I have every infestation in which I have or have had a
-    part, as it now is. I hear of no others, except in changes saved before the server had `MINE`.
-    A part that left before then doesn't count.
-12. A reply that ends in `OK` is complete, and shows the map at one moment, no earlier than my request.
-13. If no new revision is accepted meanwhile, a query's reply is whole, given room, sound data and the
-    time limits.
-14. While there's a place for every district, others' connections can't shut mine out. No signed-in
+10. A reply that ends in `OK` is complete, and shows the map at one moment, no earlier than my request.
+    That may be the moment of the request, even if a survey opens an infestation while the reply waits
+    its turn or is being read. If no new revision is accepted meanwhile, a query's reply is whole,
+    given room, sound data and the time limits.
+11. While there's a place for every district, others' connections can't shut mine out. No signed-in
     connection is closed to make room for another.
-15. A request that can't be done because saved data is found damaged ends with `ERR damaged`, and
+12. A request that can't be done because saved data is found damaged ends with `ERR damaged`, and
     changes nothing.
 
-Restoring a backup takes the history back with it, so rules 5, 6 and 11 don't reach across a restore.
+Restoring a backup takes the history back with it, so rules 5, 6 and 7 don't reach across a restore.
 
 ## Other rules
 - One peer maps one weed.
@@ -44,9 +43,6 @@ Restoring a backup takes the history back with it, so rules 5, 6 and 11 don't re
 - Two patches of one district are joined if their cells touch, just as those of two districts are.
 - Districts are trusted to list every border cell of a patch. One that lists none is contained, even
   on ground that's all edge.
-- A reply may show the map as of its request, even if a survey opens an infestation while it waits
-  its turn or is being read.
-- `MINE` lists an infestation's parents and children only if I've had a part in them too.
 - When memory is short, even a survey that only withdraws patches may be turned away.
 - If the store has stopped taking surveys, other than for lack of room, the whole history is read
   before each is answered. It gets `damaged` if any of that is, even if the disk has a second fault.
