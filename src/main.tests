@@ -996,3 +996,71 @@ test "wherever the damage is, a request gets its sound reply, or the start of it
     expect stopped.has("SURVEY") and queries.all(query => stopped.has(query))
   })
 }
+
+test "if two patches swap names, both identities end, and each new one descends from both" {
+  with_server(() => {
+    sign_in("west", "west")
+    file_survey("west", 1, ["ditch 30 9,2", "verge 20 9,7"])
+    file_survey("west", 2, ["verge 30 9,2", "ditch 20 9,7"])
+    expect send("west", "CHANGES 2") == """
+      CHANGE 3 1 ended parents=- children=3,4
+      CHANGE 4 2 ended parents=- children=3,4
+      CHANGE 5 3 open area=20 lead=west parents=1,2
+      CHANGE 6 4 open area=30 lead=west parents=1,2
+      OK 6
+      """
+  })
+}
+
+test "a new revision that lists a patch's cells in another order is announced" {
+  with_server(() => {
+    sign_in("west", "west")
+    file_survey("west", 1, ["ditch 30 9,2 9,3"])
+    file_survey("west", 2, ["ditch 30 9,3 9,2"])
+    expect send("west", "CHANGES 1") == "CHANGE 2 1 open area=30 lead=west parents=-\nOK 2"
+  })
+}
+
+test "a patch that's reported again after it was cleared doesn't descend from the earlier one" {
+  with_server(() => {
+    sign_in("west", "west")
+    file_survey("west", 1, ["ditch 30 9,2"])
+    file_survey("west", 2, [])
+    file_survey("west", 3, ["ditch 30 9,2"])
+    expect send("west", "CHANGES 0 MINE") == """
+      CHANGE 2 1 ended parents=- children=-
+      CHANGE 3 2 open area=30 lead=west parents=-
+      OK 3
+      """
+  })
+}
+
+test "the grid's outer edge doesn't leave an infestation open" {
+  ground = "GROUND 999999999,999999999 1000000000,1000000000"
+  with_server(() => {
+    sign_in("west", "west")
+    expect send_survey("west", 1, [ground, "PATCH corner 4 1000000000,1000000000"]) == "OK 1"
+    expect send("west", "GAPS 1") == "OK 1 contained area=4 lead=west parents=-"
+  })
+}
+
+test "a survey and its territory stay when the district's token is removed" {
+  settings = ["--listen", "127.0.0.1:8090", "{tokens},north:secret-token-of-north"]
+  scenarios.run(main, settings: settings, () => {
+    sign_in("north", "north")
+    lines = ["TERRITORY 0,0 19,9", "GROUND 0,0 9,9", "PATCH pond 5 9,2"]
+    expect send_survey("north", 1, lines) == "OK 1"
+
+    send_sigterm()
+    start([tokens])
+    expect_closed("north-2", "AUTH secret-token-of-north", "ERR unauthorized")
+    sign_in("east", "east")
+    expect send_survey("east", 1, ["GROUND 19,9 25,15"]) == "ERR trespass 19,9 north"
+    expect send("east", "GAPS 1") == """
+      GAP 10,1 north
+      GAP 10,2 north
+      GAP 10,3 north
+      OK 1 open area=5 lead=north parents=-
+      """
+  })
+}
