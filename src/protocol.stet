@@ -1,27 +1,22 @@
 // Parses the lines that a district sends. README.md describes them.
-import ./following { Batch }
-import ./gaps { Duty, Gap }
 import ./grid { Cell, Coordinate, Plot }
 import ./lineage { Id }
 import ./rejection { Rejection }
-import ./surveys { Area, Name, PatchKey }
+import ./surveys { Area, Name }
 
 pub type Request = query(Query) | begin_survey(revision: Int)
 
-// The `more_` cases aren't requests. They carry what's been worked out into the rest of a reply.
+// A request that only reads.
 pub type Query =
   | revision
   | find(district: Name, patch: Name)
   | show(Id)
-  | parts(id: Id, after: PatchKey?)
-  | ancestry(List<Id>)
+  | parts(Id)
+  | ancestry(Id)
   | changes(after: Int)
   | own_changes(after: Int)
-  | more_own_changes(batch: Frozen<Batch>, from: Size)
-  | gaps(id: Id, after: Cell?)
-  | more_gaps(id: Id, batch: Frozen<List<Gap>>, from: Size)
+  | gaps(Id)
   | duties
-  | more_duties(all: Frozen<List<Duty>>, from: Size)
 
 pub type SurveyLine =
   | ground(Plot)
@@ -41,11 +36,11 @@ pub fn parse_request(line: [u8]) -> Request {
     ["REVISION"] => :query(:revision)
     ["FIND", district, patch] => :query(:find(parse_name(district), parse_name(patch)))
     ["SHOW", id] => :query(:show(parse_number(id)))
-    ["PARTS", id] => :query(:parts(parse_number(id), none))
-    ["ANCESTRY", id] => :query(:ancestry([parse_number(id)]))
+    ["PARTS", id] => :query(:parts(parse_number(id)))
+    ["ANCESTRY", id] => :query(:ancestry(parse_number(id)))
     ["CHANGES", after] => :query(:changes(parse_number(after)))
     ["CHANGES", after, "MINE"] => :query(:own_changes(parse_number(after)))
-    ["GAPS", id] => :query(:gaps(parse_number(id), none))
+    ["GAPS", id] => :query(:gaps(parse_number(id)))
     ["DUTIES"] => :query(:duties)
     else => fail Rejection.syntax
   }

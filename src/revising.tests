@@ -8,9 +8,9 @@ import ./surveys { Name }
 // batches.
 fn ask(state: State, district: Name, request: Str, piece_size: Size) -> Text {
   :query(query) = protocol.parse_request(request) else panic("it's not a query")
-  var reply = "", rest: protocol.Query? = query
+  var reply = "", rest: queries.Progress? = :asked(query)
   while rest.take() is some(next) {
-    piece = queries.answer(state, district, next, piece_size)
+    piece = queries.next_piece(state, district, next, piece_size)
     reply.add(piece.lines)
     rest = piece.rest
   }

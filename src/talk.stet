@@ -12,7 +12,7 @@ import server/store
 import ./damage
 import ./places { Places }
 import ./protocol { Query }
-import ./queries { Piece }
+import ./queries { Piece, Progress }
 import ./rejection { Rejection }
 import ./revising
 import ./state { database, State }
@@ -101,11 +101,11 @@ fn sign_in(edit connection: listener.Connection, tokens: config.Tokens) -> Name 
 // The whole reply comes from one version of the map, whatever is saved while it's being sent.
 fn answer(edit connection: listener.Connection, district: Name, query: Query) {
   var snapshot = database.state()
-  var rest: Query? = query
+  var rest: Progress? = :asked(query)
   while rest.take() is some(next) {
     piece = match next {
-      :gaps(_, _) => read_in_turn("GAPS", snapshot, district, next)
-      :duties => read_in_turn("DUTIES", snapshot, district, next)
+      :asked(:gaps(_)) | :gaps_after(_, _) => read_in_turn("GAPS", snapshot, district, next)
+      :asked(:duties) => read_in_turn("DUTIES", snapshot, district, next)
       else => read_piece(edit snapshot, district, next)
     }
 
@@ -116,11 +116,11 @@ fn answer(edit connection: listener.Connection, district: Name, query: Query) {
 
 // For a piece that may take indexing the whole region. Each kind has its own line, in which a
 // district holds one place. A turn ends before the piece is sent, so a slow reader holds nobody up.
-fn read_in_turn(kind: Str, snapshot: Frozen<State>, district: Name, query: Query) -> Piece {
+fn read_in_turn(kind: Str, snapshot: Frozen<State>, district: Name, progress: Progress) -> Piece {
   in_turn("{kind} {district}", 1, () => in_turn(kind, turns_at_once, () => {
     tasks.isolated(() => {
       var own_snapshot = copy snapshot
-      read_piece(edit own_snapshot, district, query)
+      read_piece(edit own_snapshot, district, progress)
     }) catch stop {
       Log.line("can't answer {kind} for {district}: {stop}")
       Piece { lines: Rejection.try_later.reply() }
@@ -133,10 +133,10 @@ fn in_turn(line: Str, at_once: Int, work: fn() -> Piece) -> Piece {
     else Piece { lines: Rejection.try_later.reply() }
 }
 
-fn read_piece(edit snapshot: Frozen<State>, district: Name, query: Query) -> Piece {
+fn read_piece(edit snapshot: Frozen<State>, district: Name, progress: Progress) -> Piece {
   for _ in 0..max_read_tries {
     return store.read_state(snapshot, state => {
-      queries.answer(state, district, query, piece_size)
+      queries.next_piece(state, district, progress, piece_size)
     }) catch e {
       match e {
         Rejection(reason) => return Piece { lines: reason.reply() }
