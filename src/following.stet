@@ -5,10 +5,10 @@ import ./state { Departures, Parts, parts_of, State }
 import ./surveys { Name }
 
 // Some of the changes up to the number `through`, in order. Each is a number and an identity.
-pub data Batch { changes: List<(Int, Id)>, through: Int }
+pub data Stretch { changes: List<(Int, Id)>, through: Int }
 
 // Looks at the next `limit` changes after a number, whoever they concern.
-pub fn changes_of(state: State, district: Name, after: Int, limit: Size) -> Batch {
+pub fn changes_of(state: State, district: Name, after: Int, limit: Size) -> Stretch {
   claim is_in_order(result, after, state)
 
   // A district misses no change to its own infestations, nor any that an earlier version saved.
@@ -25,16 +25,16 @@ pub fn changes_of(state: State, district: Name, after: Int, limit: Size) -> Batc
     is_own(id, district, state) or first_tracked is not some(first) or number < first
   }
 
-  var batch = next_changes(state, after, limit)
+  var stretch = next_changes(state, after, limit)
   own = infestations_of(state.parts, district)
-  left = departures_of(state.departures, district, batch.changes.map(change => change.1))
-  batch.changes.retain(
+  left = departures_of(state.departures, district, stretch.changes.map(change => change.1))
+  stretch.changes.retain(
     ((number, id)) => own.has(id) or left.has(id) or not is_tracked(number, state)
   )
-  batch
+  stretch
 }
 
-fn next_changes(state: State, after: Int, limit: Size) -> Batch {
+fn next_changes(state: State, after: Int, limit: Size) -> Stretch {
   claim is_in_order(result, after, state)
   claim every number: Int {
     if after < number <= result.through and state.changes.row(number) is some(id) {
@@ -58,21 +58,22 @@ fn next_changes(state: State, after: Int, limit: Size) -> Batch {
     }
 
     changes.push((row.key(), row.value()))
-    if changes.size >= limit { return Batch { changes, through: row.key() } }
+    if changes.size >= limit { return Stretch { changes, through: row.key() } }
   }
 
-  Batch { changes, through: state.last_change }
+  Stretch { changes, through: state.last_change }
 }
 
-// Its changes are among those that plain CHANGES lists, and in that order. If another batch
+// Its changes are among those that plain CHANGES lists, and in that order. If another stretch
 // follows, that begins past them all.
-pub spec fn is_in_order(batch: Batch, after: Int, state: State) -> Bool {
-  (every (number, id) in batch.changes { number > after and state.changes.row(number) == id })
-    and (every j in 0..batch.changes.size {
-      every i in 0..j { batch.changes[i].0 < batch.changes[j].0 }
+pub spec fn is_in_order(stretch: Stretch, after: Int, state: State) -> Bool {
+  (every (number, id) in stretch.changes { number > after and state.changes.row(number) == id })
+    and (every j in 0..stretch.changes.size {
+      every i in 0..j { stretch.changes[i].0 < stretch.changes[j].0 }
     })
-    and (batch.through == state.last_change
-      or (batch.through > after and every (number, _) in batch.changes { number <= batch.through }))
+    and (stretch.through == state.last_change
+      or (stretch.through > after
+        and every (number, _) in stretch.changes { number <= stretch.through }))
 }
 
 fn is_tracked(change: Int, state: State) -> Bool {

@@ -1,6 +1,6 @@
 // Answers the requests that only read. A long reply is made a piece at a time, so that it never has
 // to be held whole.
-import ./following { Batch }
+import ./following { Stretch }
 import ./gaps { Duty, Gap }
 import ./grid { Cell }
 import ./lineage { Id }
@@ -17,16 +17,25 @@ pub type Progress =
   | changes_after(Int)
   | own_changes_after(Int)
   | gaps_after(id: Id, last: Cell?)
-  | in_own_changes(batch: Frozen<Batch>, from: Size)
-  | in_gaps(id: Id, batch: Frozen<List<Gap>>, from: Size)
-  | in_duties(all: Frozen<List<Duty>>, from: Size)
+  | in_batch(batch: Frozen<Batch>, from: Size)
 
-// Some lines of a reply. `rest` is none if they're its last.
+// Lines that are too costly to find again for each piece. They're found together, and kept until
+// they've all been written. There's just one batch of duties, since they have to be sorted.
+pub type Batch = own_changes(Stretch) | gaps(id: Id, found: List<Gap>) | duties(List<Duty>)
+
+// How much of a reply is made at a time.
+pub data Sizes {
+  piece_bytes: Size,        // A piece ends with the line that brings it to this size.
+  changes_per_batch: Size,  // These are looked at for MINE, whoever they concern.
+  gaps_per_batch: Size,
+}
+
+// Some lines of a reply, which are its last if `rest` is none. A piece is empty if a whole batch of
+// changes was other districts'.
 pub data Piece { lines: Text, rest: Progress? = none }
 
-// A piece ends with the line that brings it to `piece_size` bytes. All of a reply's pieces have to
-// come from one version of the map.
-pub fn next_piece(state: State, caller: Name, progress: Progress, piece_size: Size) -> Piece {
+// All of a reply's pieces have to come from one version of the map.
+pub fn next_piece(state: State, caller: Name, progress: Progress, sizes: Sizes) -> Piece {
   // FIND reports a patch's saved identity and summary.
   claim if progress is :asked(:find(district, patch))
       and state.parts.row((district, patch)) is some(part)
@@ -35,19 +44,17 @@ pub fn next_piece(state: State, caller: Name, progress: Progress, piece_size: Si
   }
 
   match progress {
-    :asked(query) => first_piece(state, caller, query, piece_size)
-    :parts_after(id, last) => list_parts(state, id, last, piece_size)
-    :ancestors_left(ids) => list_ancestry(state, ids, piece_size)
-    :changes_after(last) => list_changes(state, last, piece_size)
-    :own_changes_after(last) => find_own_changes(state, caller, last, piece_size)
-    :gaps_after(id, last) => find_gaps(state, id, last, piece_size)
-    :in_own_changes(batch, from) => list_own_changes(state, batch, from, piece_size)
-    :in_gaps(id, batch, from) => list_gaps(state, id, batch, from, piece_size)
-    :in_duties(all, from) => list_duties(state, all, from, piece_size)
+    :asked(query) => first_piece(state, caller, query, sizes)
+    :parts_after(id, last) => list_parts(state, id, last, sizes)
+    :ancestors_left(ids) => list_ancestry(state, ids, sizes)
+    :changes_after(last) => list_changes(state, last, sizes)
+    :own_changes_after(last) => list_own_changes(state, caller, last, sizes)
+    :gaps_after(id, last) => list_gaps(state, id, last, sizes)
+    :in_batch(batch, from) => list_batch(state, batch, from, sizes)
   }
 }
 
-fn first_piece(state: State, caller: Name, query: Query, piece_size: Size) -> Piece {
+fn first_piece(state: State, caller: Name, query: Query, sizes: Sizes) -> Piece {
   match query {
     :revision => Piece { lines: "OK {state.revision(caller)}\n" }
     :find(district, patch) => {
@@ -55,43 +62,26 @@ fn first_piece(state: State, caller: Name, query: Query, piece_size: Size) -> Pi
       show(state, part.infestation)
     }
     :show(id) => show(state, id)
-    :parts(id) => list_parts(state, id, none, piece_size)
-    :ancestry(id) => list_ancestry(state, [id], piece_size)
+    :parts(id) => list_parts(state, id, none, sizes)
+    :ancestry(id) => list_ancestry(state, [id], sizes)
     :changes(after) | :own_changes(after) if after > state.last_change => fail Rejection.unknown
-    :changes(after) => list_changes(state, after, piece_size)
-    :own_changes(after) => find_own_changes(state, caller, after, piece_size)
-    :gaps(id) => find_gaps(state, id, none, piece_size)
-    :duties => list_duties(state, Frozen.of(gaps.duties_of(state, caller)), 0, piece_size)
+    :changes(after) => list_changes(state, after, sizes)
+    :own_changes(after) => list_own_changes(state, caller, after, sizes)
+    :gaps(id) => list_gaps(state, id, none, sizes)
+    :duties => list_duties(state, caller, sizes)
   }
-}
-
-fn find_own_changes(state: State, caller: Name, after: Int, piece_size: Size) -> Piece {
-  batch = following.changes_of(state, caller, after, piece_size)
-  list_own_changes(state, Frozen.of(batch), 0, piece_size)
-}
-
-fn find_gaps(state: State, id: Id, after: Cell?, piece_size: Size) -> Piece {
-  batch = gaps.gaps_of(state, id, after, batch_size(piece_size))
-  list_gaps(state, id, Frozen.of(batch), 0, piece_size)
-}
-
-// README.md's form for a live infestation. Only claims use this, to check `describe`.
-fn reported(id: Id, live: Live) -> Text {
-  status = if live.summary.status == :open { "open" } else { "contained" }
-  (area, lead) = (live.summary.area, live.summary.lead)
-  "{id} {status} area={area} lead={lead} parents={id_list(live.parents)}"
 }
 
 fn show(state: State, id: Id) -> Piece { Piece { lines: "OK {describe(state, id)}\n" } }
 
-fn list_parts(state: State, id: Id, after: PatchKey?, piece_size: Size) -> Piece {
+fn list_parts(state: State, id: Id, after: PatchKey?, sizes: Sizes) -> Piece {
   if not state.live.has(id) and not state.ended.has(id) { fail Rejection.unknown }
 
   var lines = ""
   for row in state.parts.all_with_key(it => it.infestation, id).after(after) {
     (district, name) = row.key()
     lines.add("PART {district} {name} {row.value().area}\n")
-    if lines.size >= piece_size { return Piece { lines, rest: :parts_after(id, row.key()) } }
+    if lines.size >= sizes.piece_bytes { return Piece { lines, rest: :parts_after(id, row.key()) } }
   }
 
   Piece { lines: "{lines}OK {describe(state, id)}\n" }
@@ -99,13 +89,13 @@ fn list_parts(state: State, id: Id, after: PatchKey?, piece_size: Size) -> Piece
 
 // Lists these infestations and their ancestors, newest first. In that order, every line of descent
 // has reached an ancestor before its turn comes, so its repeats are all together.
-fn list_ancestry(state: State, take ids: List<Id>, piece_size: Size) -> Piece {
+fn list_ancestry(state: State, take ids: List<Id>, sizes: Sizes) -> Piece {
   var pending = Heap.of(ids, is_newer), lines = ""
   while pending.pop(is_newer) is some(id) {
     if pending.peek() == id { continue }
     lines.add("INFESTATION {describe(state, id)}\n")
     for parent in parents_of(state, id) { pending.push(parent, is_newer) }
-    if lines.size >= piece_size {
+    if lines.size >= sizes.piece_bytes {
       return Piece { lines, rest: :ancestors_left(pending.into_list()) }
     }
   }
@@ -119,27 +109,11 @@ fn parents_of(state: State, id: Id) -> List<Id> {
   state.live.get(id)?.parents else state.ended.get(id)?.parents else fail Rejection.unknown
 }
 
-fn list_changes(state: State, after: Int, piece_size: Size) -> Piece {
+fn list_changes(state: State, after: Int, sizes: Sizes) -> Piece {
   var lines = ""
   for row in state.changes.all().after(after) {
     lines.add(change_line(state, row.key(), row.value()))
-    if lines.size >= piece_size { return Piece { lines, rest: :changes_after(row.key()) } }
-  }
-
-  Piece { lines: "{lines}OK {state.last_change}\n" }
-}
-
-// A piece is empty if a whole batch of changes was other districts'.
-fn list_own_changes(state: State, batch: Frozen<Batch>, from: Size, piece_size: Size) -> Piece {
-  var lines = ""
-  for at in from..batch.changes.size {
-    (number, id) = batch.changes[at]
-    lines.add(change_line(state, number, id))
-    if lines.size >= piece_size { return Piece { lines, rest: :in_own_changes(batch, at + 1) } }
-  }
-
-  if batch.through < state.last_change {
-    return Piece { lines, rest: :own_changes_after(batch.through) }
+    if lines.size >= sizes.piece_bytes { return Piece { lines, rest: :changes_after(row.key()) } }
   }
 
   Piece { lines: "{lines}OK {state.last_change}\n" }
@@ -149,41 +123,75 @@ fn change_line(state: State, number: Int, id: Id) -> Text {
   "CHANGE {number} {describe(state, id)}\n"
 }
 
-// Finding gaps takes indexes of up to 64 MB, which a slow reader mustn't keep. So they're built
-// again for each batch, and a connection holds just the batch, which is 6 MB for a 64 KB piece.
-fn batch_size(piece_size: Size) -> Size { 4 * piece_size }
-
-fn list_gaps(
-  state: State,
-  id: Id,
-  batch: Frozen<List<Gap>>,
-  from: Size,
-  piece_size: Size,
-) -> Piece {
-  var lines = ""
-  for at in from..batch.size {
-    gap = batch[at]
-    owner: Str = if gap.owner is some(name) { name.value } else { "?" }
-    lines.add("GAP {gap.cell.word()} {owner}\n")
-    if lines.size >= piece_size { return Piece { lines, rest: :in_gaps(id, batch, at + 1) } }
-  }
-
-  if batch.size == batch_size(piece_size) {
-    return Piece { lines, rest: :gaps_after(id, batch.last()?.cell) }
-  }
-
-  Piece { lines: "{lines}OK {describe(state, id)}\n" }
+fn list_own_changes(state: State, caller: Name, after: Int, sizes: Sizes) -> Piece {
+  found = following.changes_of(state, caller, after, sizes.changes_per_batch)
+  list_batch(state, Frozen.of(:own_changes(found)), 0, sizes)
 }
 
-fn list_duties(state: State, all: Frozen<List<Duty>>, from: Size, piece_size: Size) -> Piece {
+fn list_gaps(state: State, id: Id, after: Cell?, sizes: Sizes) -> Piece {
+  found = gaps.gaps_of(state, id, after, sizes.gaps_per_batch)
+  list_batch(state, Frozen.of(:gaps(id, found)), 0, sizes)
+}
+
+fn list_duties(state: State, caller: Name, sizes: Sizes) -> Piece {
+  found = gaps.duties_of(state, caller)
+  list_batch(state, Frozen.of(:duties(found)), 0, sizes)
+}
+
+fn list_batch(state: State, batch: Frozen<Batch>, from: Size, sizes: Sizes) -> Piece {
   var lines = ""
-  for at in from..all.size {
-    duty = all[at]
-    lines.add("DUTY yours={duty.tally.yours} gaps={duty.tally.gaps} {describe(state, duty.id)}\n")
-    if lines.size >= piece_size { return Piece { lines, rest: :in_duties(all, at + 1) } }
+  for at in from..batch.size() {
+    batch.write_line(at, state, edit lines)
+    if lines.size >= sizes.piece_bytes { return Piece { lines, rest: :in_batch(batch, at + 1) } }
   }
 
-  Piece { lines: "{lines}OK\n" }
+  // Either another batch follows, or the reply ends.
+  match batch {
+    :own_changes(found) if found.through < state.last_change => Piece {
+      lines,
+      rest: :own_changes_after(found.through),
+    }
+    :own_changes(_) => Piece { lines: "{lines}OK {state.last_change}\n" }
+    :gaps(id, found) if found.size == sizes.gaps_per_batch => Piece {
+      lines,
+      rest: :gaps_after(id, found.last()?.cell),
+    }
+    :gaps(id, _) => Piece { lines: "{lines}OK {describe(state, id)}\n" }
+    :duties(_) => Piece { lines: "{lines}OK\n" }
+  }
+}
+
+fn Batch.size(self) -> Size {
+  match self {
+    :own_changes(found) => found.changes.size
+    :gaps(_, found) => found.size
+    :duties(found) => found.size
+  }
+}
+
+fn Batch.write_line(self, at: Size, state: State, edit lines: Text) {
+  match self {
+    :own_changes(found) => {
+      (number, id) = found.changes[at]
+      lines.add(change_line(state, number, id))
+    }
+    :gaps(_, found) => {
+      gap = found[at]
+      owner: Str = if gap.owner is some(name) { name.value } else { "?" }
+      lines.add("GAP {gap.cell.word()} {owner}\n")
+    }
+    :duties(found) => {
+      Duty { id, tally, .. } = found[at]
+      lines.add("DUTY yours={tally.yours} gaps={tally.gaps} {describe(state, id)}\n")
+    }
+  }
+}
+
+// README.md's form for a live infestation. Only claims use this, to check `describe`.
+fn reported(id: Id, live: Live) -> Text {
+  status = if live.summary.status == :open { "open" } else { "contained" }
+  (area, lead) = (live.summary.area, live.summary.lead)
+  "{id} {status} area={area} lead={lead} parents={id_list(live.parents)}"
 }
 
 fn describe(state: State, id: Id) -> Text {

@@ -1,16 +1,20 @@
 import server/saved_state
 import ./model
 import ./protocol
-import ./queries
+import ./queries { Progress, Sizes }
 import ./surveys { Name }
 
-// The pieces are small, so that most lists take several. With a size of 1, gaps take several
-// batches.
-fn ask(state: State, district: Name, request: Str, piece_size: Size) -> Text {
+// With tiny sizes, each line is a piece, and gaps and a district's own changes take several
+// batches. With small ones, most lists take several pieces.
+const tiny: Sizes = Sizes { piece_bytes: 1, changes_per_batch: 1, gaps_per_batch: 4 }
+const small: Sizes = Sizes { piece_bytes: 30, changes_per_batch: 30, gaps_per_batch: 120 }
+const medium: Sizes = Sizes { piece_bytes: 200, changes_per_batch: 200, gaps_per_batch: 800 }
+
+fn ask(state: State, district: Name, request: Str, sizes: Sizes = small) -> Text {
   :query(query) = protocol.parse_request(request) else panic("it's not a query")
-  var reply = "", rest: queries.Progress? = :asked(query)
+  var reply = "", rest: Progress? = :asked(query)
   while rest.take() is some(next) {
-    piece = queries.next_piece(state, district, next, piece_size)
+    piece = queries.next_piece(state, district, next, sizes)
     reply.add(piece.lines)
     rest = piece.rest
   }
@@ -44,8 +48,8 @@ fn check_history(seed: u64) -> Set<Text> {
   var state = State {}
   model.check_history(seed, (district, request) => {
     if request.starts_with("SURVEY") { return file(edit state, district, request) }
-    reply = ask(state, district, request, 30)
-    for piece_size in [1, 200] { expect ask(state, district, request, piece_size) == reply }
+    reply = ask(state, district, request)
+    for sizes in [tiny, medium] { expect ask(state, district, request, sizes) == reply }
     reply
   })
 }
@@ -111,7 +115,7 @@ test "changes from before departures were kept are listed for everyone, but late
   (state.departures, state.first_tracked_change) =
     (State {}.departures, State {}.first_tracked_change)
   for district in ["west", "east", "north"] {
-    expect ask(state, district, "CHANGES 0 MINE", 30) == ask(state, district, "CHANGES 0", 30)
+    expect ask(state, district, "CHANGES 0 MINE") == ask(state, district, "CHANGES 0")
   }
 
   // West's part of infestation 1 dates from then, and west hasn't sent a survey since.
@@ -120,13 +124,13 @@ test "changes from before departures were kept are listed for everyone, but late
     CHANGE 7 3 contained area=10 lead=east parents=-
     """
   file_patches(edit state, "east", ["bank 11 10,2", "hedge 10 10,7"])
-  expect ask(state, "north", "CHANGES 0 MINE", 30) == "{earlier}\nOK 8"
-  expect ask(state, "west", "CHANGES 0 MINE", 30)
+  expect ask(state, "north", "CHANGES 0 MINE") == "{earlier}\nOK 8"
+  expect ask(state, "west", "CHANGES 0 MINE")
     == "{earlier}\nCHANGE 8 1 contained area=41 lead=west parents=-\nOK 8"
 
   file_patches(edit state, "east", ["bank 11", "hedge 10 10,7"])
-  expect ask(state, "north", "CHANGES 0 MINE", 30) == "{earlier}\nOK 11"
-  expect ask(state, "west", "CHANGES 7 MINE", 30) == """
+  expect ask(state, "north", "CHANGES 0 MINE") == "{earlier}\nOK 11"
+  expect ask(state, "west", "CHANGES 7 MINE") == """
     CHANGE 9 1 ended parents=- children=4,5
     CHANGE 10 4 contained area=30 lead=west parents=1
     OK 11
@@ -139,7 +143,7 @@ test "a district's few changes are found among its many earlier departures" {
   file_patches(edit state, "west", ["a 1", "f 1"])
   file_patches(edit state, "east", ["pond 1"])
   file_patches(edit state, "west", ["a 2"])
-  expect ask(state, "west", "CHANGES 10 MINE", 30) == """
+  expect ask(state, "west", "CHANGES 10 MINE") == """
     CHANGE 12 6 ended parents=- children=-
     CHANGE 13 1 contained area=2 lead=west parents=-
     OK 13

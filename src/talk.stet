@@ -12,7 +12,7 @@ import server/store
 import ./damage
 import ./places { Places }
 import ./protocol { Query }
-import ./queries { Piece, Progress }
+import ./queries { Piece, Progress, Sizes }
 import ./rejection { Rejection }
 import ./revising
 import ./state { database, State }
@@ -21,8 +21,14 @@ import ./surveys { Name, Survey }
 const max_request_size = 1_024
 const max_survey_line_size = 2 << 20  // One patch may have all of a survey's cells.
 
-// A long reply is made and sent in pieces of about this many bytes.
-const piece_size = 64 << 10
+const sizes: Sizes = Sizes {
+  piece_bytes: 64 << 10,
+  changes_per_batch: 65_536,
+
+  // Finding gaps takes indexes of up to 64 MB, which a slow reader mustn't keep. So they're built
+  // again for each batch, and a connection holds just the batch, which is 6 MB.
+  gaps_per_batch: 262_144,
+}
 
 // A client that reads slowly keeps an old version of the map in memory, for this long at most.
 const reply_timeout = 10m
@@ -136,7 +142,7 @@ fn in_turn(line: Str, at_once: Int, work: fn() -> Piece) -> Piece {
 fn read_piece(edit snapshot: Frozen<State>, district: Name, progress: Progress) -> Piece {
   for _ in 0..max_read_tries {
     return store.read_state(snapshot, state => {
-      queries.next_piece(state, district, progress, piece_size)
+      queries.next_piece(state, district, progress, sizes)
     }) catch e {
       match e {
         Rejection(reason) => return Piece { lines: reason.reply() }
