@@ -9,6 +9,7 @@ import server/config
 import server/listener
 import server/saved_state
 import server/saved_state_disk
+import ./capacity
 import ./places { Places, Seating }
 import ./state { database }
 import ./surveys { Name }
@@ -35,7 +36,7 @@ fn main() {
 
   data: Path = options.data?.path() else "data"
   with saved_state.Store = saved_state_disk.open_in(database, data, store_options) {
-    with Places = Seating(talk.place_count(), tokens.names()) {
+    with Places = Seating(capacity.place_count(), tokens.names()) {
       database.upkeep().run(() => listen(options.listen, tokens))
     }
   }
@@ -45,7 +46,7 @@ fn listen(address: net.Address, tokens: config.Tokens) {
   has_listened = listener.serve(
     address.host,
     address.port,
-    talk.options,
+    capacity.listener_options,
     port => Console.line("listening on {address.line_with_port(port)}"),
     connection => talk.handle_connection(edit connection, tokens),
     talk.send_goodbye,

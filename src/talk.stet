@@ -6,15 +6,13 @@ import tasks
 import server/auth_throttle
 import server/config
 import server/listener
-import server/rules
 import server/slots
 import server/store
-import ./damage
 import ./places { Places }
 import ./protocol { Query }
 import ./queries { Piece, Progress, Sizes }
 import ./rejection { Rejection }
-import ./revising
+import ./saving
 import ./state { database, State }
 import ./surveys { Name, Survey }
 
@@ -40,26 +38,6 @@ const max_read_tries = 3
 // How many GAPS, and how many DUTIES, are worked out at once. Each may take about 150 MB.
 const turns_at_once = 2
 
-const memory_per_place = 8 << 20  // for the largest survey
-
-pub const options: listener.Options = listener.Options {
-  files_per_connection: 0,
-  shutdown_timeout: 10s,
-
-  // A caller needs little until it has one of the places. So the listener takes eight callers for
-  // each, and those that are about to be refused can't crowd out a district whose place is kept.
-  memory_per_connection: memory_per_place / 8,
-
-  // Otherwise a new connection can wait for every DUTIES that's being worked out, just to sign in.
-  queues_new_callers: false,
-}
-
-// How many connections may be signed in at once.
-pub fn place_count() -> Size {
-  signed_in = listener.Options { ..options, memory_per_connection: memory_per_place }
-  signed_in.effective_max_connections()
-}
-
 pub fn handle_connection(edit connection: listener.Connection, tokens: config.Tokens) {
   // After a line that can't be understood, the ones that follow mustn't be run. They may be the
   // rest of a survey, or of some other protocol.
@@ -68,7 +46,7 @@ pub fn handle_connection(edit connection: listener.Connection, tokens: config.To
 
 fn serve(edit connection: listener.Connection, tokens: config.Tokens) {
   // A connection only files surveys for the district that signed in on it.
-  claim before save(survey) {
+  claim before saving.save(survey) {
     last sign_in returned signed_in and survey.district == signed_in
   }
 
@@ -88,7 +66,7 @@ fn serve_district(edit connection: listener.Connection, district: Name) {
       :begin_survey(revision) => {
         survey = read_survey(edit connection, district, revision)
         connection.flush()  // Earlier replies needn't wait for the disk.
-        connection.send(save(survey))
+        connection.send(saving.save(survey))
       }
     }
   }
@@ -178,30 +156,6 @@ fn read_survey(edit connection: listener.Connection, district: Name, revision: I
       :end => return survey
     }
   }
-}
-
-// Returns the reply. The change is isolated so that the connection outlives it if memory runs out.
-fn save(survey: Survey) -> Text {
-  tasks.isolated(() => {
-    database.change(rules.no_caller(), (state, _) => revising.submit(edit state, survey))
-  }) catch e {
-    reason: Rejection = match e {
-      Rejection(refusal) => return refusal.reply()
-      error.Error(failure) if not failure.had_no_effect() => :unconfirmed
-      tasks.StopReport(stop) if stop.had_side_effect => :unconfirmed
-      error.Error(failure) if failure.cause is :damaged => :damaged
-      tasks.StopReport(stop) if stop.code == tasks.damaged_row_code => :damaged
-
-      // In time, a damaged file that can't be merged stops saves, and the error doesn't say why.
-      error.Error(failure) if failure.cause is :down and damage.is_found() => :damaged
-      else => :try_later
-    }
-
-    Log.line("can't save the survey from {survey.district}: {e}")
-    return reason.reply()
-  }
-
-  "OK {survey.revision}\n"
 }
 
 // The listener calls this whenever a connection ends, unless handle_connection returned normally.
