@@ -15,35 +15,21 @@ const max_request_size = 1_024
 const max_survey_line_size = 2 << 20  // One patch may have all of a survey's cells.
 
 pub fn handle_connection(edit connection: listener.Connection, tokens: config.Tokens) {
-  // After a line that can't be understood, the ones that follow mustn't be run. They may be the
-  // rest of a survey, or of some other protocol.
-  serve(edit connection, tokens) catch Rejection(reason) { connection.send(reason.reply()) }
-}
-
-fn serve(edit connection: listener.Connection, tokens: config.Tokens) {
   // A connection only files surveys for the district that signed in on it.
   claim before saving.save(survey) {
     last sign_in returned signed_in and survey.district == signed_in
   }
 
-  district = sign_in(edit connection, tokens)
-  _place = Places.enter(district) else fail Rejection.try_later
-  connection.evict_when_full = :never  // even if it sends a survey very slowly
-  serve_district(edit connection, district)
-}
-
-fn serve_district(edit connection: listener.Connection, district: Name) {
-  connection.send("OK {district}\n")
-  loop {
-    connection.mark_idle()  // A shutdown doesn't wait for a connection that is between requests.
-    match protocol.parse_request(connection.read_line(max_request_size)) {
-      :query(query) => replying.send_reply(edit connection, district, query)
-      :begin_survey(revision) => {
-        survey = read_survey(edit connection, district, revision)
-        connection.flush()  // Earlier replies needn't wait for the disk.
-        connection.send(saving.save(survey))
-      }
-    }
+  {
+    district = sign_in(edit connection, tokens)
+    _place = Places.enter(district) else fail Rejection.try_later
+    connection.evict_when_full = :never  // even if it sends a survey very slowly
+    connection.send("OK {district}\n")
+    answer_requests(edit connection, district)
+  } catch Rejection(reason) {
+    // This ends the connection. After a line that can't be understood, the ones that follow mustn't
+    // be run. They may be the rest of a survey, or of some other protocol.
+    connection.send(reason.reply())
   }
 }
 
@@ -54,6 +40,20 @@ fn sign_in(edit connection: listener.Connection, tokens: config.Tokens) -> Name 
     :valid(name) => Name.of(name) else panic("main checks the districts' names")
     :invalid => fail Rejection.unauthorized
     :try_later => fail Rejection.try_later
+  }
+}
+
+fn answer_requests(edit connection: listener.Connection, district: Name) {
+  loop {
+    connection.mark_idle()  // A shutdown doesn't wait for a connection that is between requests.
+    match protocol.parse_request(connection.read_line(max_request_size)) {
+      :query(query) => replying.send_reply(edit connection, district, query)
+      :begin_survey(revision) => {
+        survey = read_survey(edit connection, district, revision)
+        connection.flush()  // Earlier replies needn't wait for the disk.
+        connection.send(saving.save(survey))
+      }
+    }
   }
 }
 
