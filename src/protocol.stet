@@ -2,7 +2,7 @@
 import ./grid { Cell, Coordinate, Plot }
 import ./lineage { Id }
 import ./rejection { Rejection }
-import ./surveys { Area, Name }
+import ./surveys { Area, Name, Survey }
 
 pub type Request = query(Query) | begin_survey(revision: Int)
 
@@ -18,7 +18,7 @@ pub type Query =
   | gaps(Id)
   | duties
 
-pub type SurveyLine =
+type SurveyLine =
   | ground(Plot)
   | territory(Plot)
   | patch(name: Name, area: Area, cells: List<Cell>)
@@ -46,7 +46,24 @@ pub fn parse_request(line: [u8]) -> Request {
   }
 }
 
-pub fn parse_survey_line(line: [u8]) -> SurveyLine {
+// Parses the lines that follow SURVEY. It reads no further than END, or a line that's refused.
+pub fn parse_survey<E>(
+  district: Name,
+  revision: Int,
+  read_line: fn() -> List<u8> fails E,
+) -> Survey {
+  var survey = Survey(district, revision)
+  loop {
+    match parse_survey_line(read_line()) {
+      :ground(plot) => survey.add_plot(plot)
+      :territory(plot) => survey.add_territory(plot)
+      :patch(name, area, cells) => survey.add_patch(name, area, cells)
+      :end => return survey
+    }
+  }
+}
+
+fn parse_survey_line(line: [u8]) -> SurveyLine {
   words = words_of(line)
   match words {
     ["GROUND", low, high] => :ground(parse_plot(low, high))

@@ -24,17 +24,9 @@ fn ask(state: State, district: Name, request: Str, sizes: Sizes = small) -> Text
 
 // Does what the server does with a survey, and returns the reply. No survey may break a store rule.
 fn file(edit state: State, district: Name, request: Str) -> Text {
-  lines = request.lines()
-  :begin_survey(revision) = protocol.parse_request(lines[0]) else panic("it's not a survey")
-  var survey = Survey(district, revision)
-  for line in lines[1..] {
-    match protocol.parse_survey_line(line) {
-      :ground(plot) => survey.add_plot(plot)
-      :territory(plot) => survey.add_territory(plot)
-      :patch(name, area, cells) => survey.add_patch(name, area, cells)
-      :end => {}
-    }
-  }
+  var lines = request.lines()
+  :begin_survey(revision) = protocol.parse_request(lines.remove(0)) else panic("it's not a survey")
+  survey = protocol.parse_survey(district, revision, () => copy lines.remove(0).bytes)
 
   var after = copy state, tx = saved_state.fake_tx("", Moment.epoch())
   submit(edit after, survey) catch reason { return reason.reply().trim_end() }

@@ -9,7 +9,7 @@ import ./protocol
 import ./rejection { Rejection }
 import ./replying
 import ./saving
-import ./surveys { Name, Survey }
+import ./surveys { Name }
 
 const max_request_size = 1_024
 const max_survey_line_size = 2 << 20  // One patch may have all of a survey's cells.
@@ -49,22 +49,13 @@ fn answer_requests(edit connection: listener.Connection, district: Name) {
     match protocol.parse_request(connection.read_line(max_request_size)) {
       :query(query) => replying.send_reply(edit connection, district, query)
       :begin_survey(revision) => {
-        survey = read_survey(edit connection, district, revision)
+        survey = protocol.parse_survey(district, revision, () => {
+          connection.read_line(max_survey_line_size)
+        })
+
         connection.flush()  // Earlier replies needn't wait for the disk.
         connection.send(saving.save(survey))
       }
-    }
-  }
-}
-
-fn read_survey(edit connection: listener.Connection, district: Name, revision: Int) -> Survey {
-  var survey = Survey(district, revision)
-  loop {
-    match protocol.parse_survey_line(connection.read_line(max_survey_line_size)) {
-      :ground(plot) => survey.add_plot(plot)
-      :territory(plot) => survey.add_territory(plot)
-      :patch(name, area, cells) => survey.add_patch(name, area, cells)
-      :end => return survey
     }
   }
 }
