@@ -1,119 +1,93 @@
 #!/usr/bin/env python3
 """Has districts compete for the built server's connections. How many fit depends on its memory, which
-a simulation doesn't limit."""
-import contextlib
-import os
+a simulation doesn't limit. There are 16 places in 256 MB, and 128 in 2 GB."""
 import random
-import socket
-import subprocess
-import tempfile
 from concurrent.futures import ThreadPoolExecutor
 
-PORT = int(os.environ["PORT"])
+from harness import Caller, Server, numbered, survey
 
 
-@contextlib.contextmanager
-def server(megabytes, districts):
-    tokens = ",".join(f"d{district}:secret-token-of-d{district}" for district in range(districts))
-    with tempfile.TemporaryDirectory(dir=".") as data:
-        process = subprocess.Popen(
-            [os.environ["PROGRAM"], "--listen", f"127.0.0.1:{PORT}", "--data", data],
-            env={**os.environ, "DISTRICT_TOKENS": tokens, "STET_MEMORY": f"{megabytes}M"},
-            stdout=subprocess.PIPE,
-        )
-        try:
-            assert process.stdout.readline().startswith(b"listening")
-            yield
-        finally:
-            process.kill()
-            process.wait()
-
-
-class Caller:
-    def __init__(self):
-        self.connection = socket.create_connection(("127.0.0.1", PORT), timeout=60)
-        self.replies = self.connection.makefile()
-
-    def ask(self, request):
-        self.connection.sendall(f"{request}\n".encode())
-        return self.replies.readline().strip()
-
-    def close(self):
-        """Returns once the server has closed its end too."""
-        self.connection.shutdown(socket.SHUT_WR)
-        assert self.replies.read() == ""
-        self.replies.close()
-        self.connection.close()
-
-
-def sign_in(district):
+def try_to_connect(server, district):
     """Returns None if the district is refused."""
-    caller = Caller()
-    greeting = caller.ask(f"AUTH secret-token-of-d{district}")
-    if greeting == f"OK d{district}":
+    caller = server.connect()
+    if caller.sign_in(district):
         return caller
 
-    assert greeting == "ERR try-later", greeting
     caller.close()
     return None
 
 
+def one_district_cannot_take_every_connection():
+    with Server(numbered(20), megabytes=256) as server:
+        crowd = []
+        while len(crowd) < 100 and (caller := try_to_connect(server, "d0")):
+            crowd.append(caller)
+        assert caller is None
+
+        server.connect_as("d1").expect(survey(1), "OK 1")
+
+
 def sixteen_districts_cannot_shut_out_four():
-    with server(2048, districts=20):
+    districts = numbered(20)
+    with Server(districts, megabytes=2048) as server:
         kept = []
-        for district in range(20):
-            tries = [sign_in(district) for _ in range(8 if district < 16 else 1)]
-            assert tries[0], f"d{district} is shut out"
+        for at, district in enumerate(districts):
+            tries = [try_to_connect(server, district) for _ in range(8 if at < 16 else 1)]
+            assert tries[0], f"{district} is shut out"
             kept += filter(None, tries)
 
         assert [caller.ask("REVISION") for caller in kept] == ["OK 0"] * 128
 
 
 def a_few_districts_get_eight_each():
-    with server(2048, districts=3):
-        kept = [sign_in(district) for district in range(3) for _ in range(8)]
+    districts = numbered(3)
+    with Server(districts, megabytes=2048) as server:
+        kept = [try_to_connect(server, district) for district in districts for _ in range(8)]
         assert all(kept)
-        assert not any(sign_in(district) for district in range(3))
+        assert not any(try_to_connect(server, district) for district in districts)
 
 
-def districts_come_and_go(districts):
+def districts_come_and_go(count):
     """A connection is refused just when it's a ninth, or it leaves too few of the 16 places."""
-    rng = random.Random(districts)
-    with server(256, districts):
-        held = [[] for _ in range(districts)]
+    rng, districts = random.Random(count), numbered(count)
+    with Server(districts, megabytes=256) as server:
+        held = [[] for _ in districts]
         for _ in range(400):
-            district = min(rng.randrange(districts), rng.randrange(districts))
-            own, counts = held[district], [len(callers) for callers in held]
+            at = min(rng.randrange(count), rng.randrange(count))
+            own, counts = held[at], [len(callers) for callers in held]
             if own and rng.random() < 0.4:
                 caller = own.pop(rng.randrange(len(own)))
-                assert caller.ask("REVISION") == "OK 0"
+                caller.expect("REVISION", "OK 0")
                 if rng.random() < 0.5:
-                    assert caller.ask("HELLO") == "ERR syntax"
+                    caller.expect("HELLO", "ERR syntax")
                 caller.close()
                 continue
 
-            counts[district] += 1
-            owed = counts.count(0) if districts <= 16 else 0
-            is_due = counts[district] <= 8 and sum(counts) + owed <= 16
-            caller = sign_in(district)
-            assert bool(caller) == is_due, (district, counts)
+            counts[at] += 1
+            owed = counts.count(0) if count <= 16 else 0
+            is_due = counts[at] <= 8 and sum(counts) + owed <= 16
+            caller = try_to_connect(server, districts[at])
+            assert bool(caller) == is_due, (at, counts)
             own += filter(None, [caller])
 
         assert all(caller.ask("REVISION") == "OK 0" for own in held for caller in own)
 
 
-def districts_that_rush_in_together_each_get_a_place(districts):
-    with server(256, districts), ThreadPoolExecutor(32) as pool:
-        callers = [(district, Caller()) for district in range(districts) for _ in range(8)]
-        greetings = list(pool.map(lambda it: it[1].ask(f"AUTH secret-token-of-d{it[0]}"), callers))
-        welcomes = [greeting for greeting in greetings if greeting != "ERR try-later"]
-        assert set(welcomes) == {f"OK d{district}" for district in range(districts)}, welcomes
-        assert len(welcomes) == 16, welcomes
+def districts_that_rush_in_together_each_get_a_place(count):
+    districts = numbered(count)
+    with Server(districts, megabytes=256) as server, ThreadPoolExecutor(32) as pool:
+        rush = [district for district in districts for _ in range(8)]
+        callers = [server.connect() for _ in rush]
+        outcomes = pool.map(Caller.sign_in, callers, rush)
+        welcomed = [district for district, is_welcome in zip(rush, outcomes) if is_welcome]
+        assert set(welcomed) == set(districts), welcomed
+        assert len(welcomed) == 16, welcomed
 
 
 for count in [1, 2, 3, 5, 9, 15, 16, 17, 30]:
     districts_come_and_go(count)
 for count in [3, 10, 16]:
     districts_that_rush_in_together_each_get_a_place(count)
+one_district_cannot_take_every_connection()
 a_few_districts_get_eight_each()
 sixteen_districts_cannot_shut_out_four()
