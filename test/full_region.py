@@ -2,12 +2,10 @@
 """Fills the built server to the region's quota, with the longest names and the largest areas. One
 survey then merges every patch in the region, and the next splits them all apart, while the districts
 follow their own changes."""
-import os
-import socket
-import subprocess
 from concurrent.futures import ThreadPoolExecutor, wait
 
-PORT = int(os.environ["PORT"])
+from harness import Server, survey
+
 AREA = 10**12
 SPOKES = 199_999  # These patches don't touch each other, but each touches the hub.
 HUB = 20          # The district that has the hub. The 20 before it have the spokes.
@@ -17,49 +15,18 @@ def name(number):
     return f"{number:064}"
 
 
-def token(district):
-    return f"secret-token-of-district-{district}"
-
-
-def start():
-    tokens = ",".join(f"{name(district)}:{token(district)}" for district in range(HUB + 2))
-    server = subprocess.Popen(
-        [os.environ["PROGRAM"], "--listen", f"127.0.0.1:{PORT}"],
-        env={**os.environ, "DISTRICT_TOKENS": tokens, "STET_MEMORY": "2G"},
-        stdout=subprocess.PIPE,
-    )
-    assert server.stdout.readline().startswith(b"listening")
-    return server
-
-
-def expect(district, request, last_line, listed=0):
-    with socket.create_connection(("127.0.0.1", PORT), timeout=120) as connection:
-        connection.sendall(f"AUTH {token(district)}\n{request}\n".encode())
-        replies = connection.makefile()
-        assert replies.readline() == f"OK {name(district)}\n"
-        for count, line in enumerate(replies):
-            if line.startswith(("OK", "ERR")):
-                assert (line, count) == (f"{last_line}\n", listed), (request[:20], line[:200], count)
-                return
-    raise AssertionError(f"no reply to {request[:20]!r}")
-
-
-def follow(district, split):
+def follow(server, district, split):
     """Collects a district's own changes until the split is saved, and checks what it then knows."""
-    after, statuses = 0, {}
-    with socket.create_connection(("127.0.0.1", PORT), timeout=120) as connection:
-        connection.sendall(f"AUTH {token(district)}\n".encode())
-        replies = connection.makefile()
-        assert replies.readline() == f"OK {name(district)}\n"
-        is_saved = False
-        while not is_saved:
-            is_saved = bool(wait([split], timeout=0.5).done)
-            connection.sendall(f"CHANGES {after} MINE\n".encode())
-            while (words := replies.readline().split())[0] == "CHANGE":
-                assert int(words[1]) > after
-                after, statuses[int(words[2])] = int(words[1]), words[3]
-            assert words[0] == "OK", words
-            after = int(words[1])
+    caller = server.connect_as(name(district))
+    after, statuses, is_saved = 0, {}, False
+    while not is_saved:
+        is_saved = bool(wait([split], timeout=0.5).done)
+        caller.send(f"CHANGES {after} MINE")
+        while (words := caller.replies.readline().split())[0] == "CHANGE":
+            assert int(words[1]) > after
+            after, statuses[int(words[2])] = int(words[1]), words[3]
+        assert words[0] == "OK", words
+        after = int(words[1])
 
     whole = SPOKES + 1
     spokes = range(1, whole)[district * 10_000:][:10_000]
@@ -69,16 +36,16 @@ def follow(district, split):
     assert (after, statuses) == (3 * SPOKES + 2, expected), district
 
 
-def survey(revision, patches, is_surveyed=True):
+def lines_of(patches, is_surveyed=True):
     """Each of the patches' cells is a plot of its own, of territory and perhaps of ground."""
-    lines = [f"SURVEY {revision}"]
+    lines = []
     for number, cells in enumerate(patches):
         words = [f"{x - 10**9},{y - 10**9}" for x, y in cells]
         lines += [f"TERRITORY {word} {word}" for word in words]
         if is_surveyed:
             lines += [f"GROUND {word} {word}" for word in words]
             lines.append(f"PATCH {name(number)} {AREA} {' '.join(words)}")
-    return "\n".join(lines + ["END"])
+    return lines
 
 
 def spoke(number):
@@ -87,47 +54,46 @@ def spoke(number):
     return [corner] + [(10 + x, 2 * number) for x in range(4 if number < 150_004 else 3)]
 
 
-server = start()
-try:
+with Server(map(name, range(HUB + 2)), megabytes=2048) as server:
+
+    def call(district):
+        """Each request has a new connection, since an idle one may time out during the others."""
+        return server.connect_as(name(district))
+
     for district in range(HUB):
         numbers = range(SPOKES)[district * 10_000:][:10_000]
-        expect(district, survey(1, map(spoke, numbers)), "OK 1")
+        call(district).expect(survey(1, lines_of(map(spoke, numbers))), "OK 1")
 
     hub = [(1, 4 * y + 1) for y in range(50_000)]
-    expect(HUB, survey(1, [hub]), "OK 1")
-    expect(HUB + 1, "SURVEY 1\nGROUND 0,0 0,0\nEND", "ERR region-full")
+    call(HUB).expect(survey(1, lines_of([hub])), "OK 1")
+    call(HUB + 1).expect(survey(1, ["GROUND 0,0 0,0"]), "ERR region-full")
 
     # Just one more patch, and then just one more cell, in a survey that has room for them.
-    last = survey(2, map(spoke, range(190_000, SPOKES))).removesuffix("\nEND")
-    expect(HUB - 1, f"{last}\nPATCH more 1\nEND", "ERR region-full")
-    expect(HUB - 1, f"{last} {last.split()[-1]}\nEND", "ERR region-full")
+    *lines, patch = lines_of(map(spoke, range(190_000, SPOKES)))
+    call(HUB - 1).expect(survey(2, [*lines, patch, "PATCH more 1"]), "ERR region-full")
+    call(HUB - 1).expect(survey(2, [*lines, f"{patch} {patch.split()[-1]}"]), "ERR region-full")
 
     whole = SPOKES + 1
     parents = ",".join(map(str, range(1, whole)))
     merged = f"OK {whole} open area={whole * AREA} lead={name(0)} parents={parents}"
-    expect(0, f"SHOW {whole}", merged)
-    expect(0, f"PARTS {whole}", merged, listed=whole)
+    call(0).expect(f"SHOW {whole}", merged)
+    call(0).expect(f"PARTS {whole}", merged, listed=whole)
 
     with ThreadPoolExecutor(HUB + 3) as pool:
-        splitting = pool.submit(expect, HUB, survey(2, [hub], is_surveyed=False), "OK 2")
-        followers = [pool.submit(follow, district, splitting) for district in range(HUB + 2)]
-        for task in [splitting] + followers:
+        split = pool.submit(call(HUB).expect, survey(2, lines_of([hub], is_surveyed=False)), "OK 2")
+        followers = [pool.submit(follow, server, district, split) for district in range(HUB + 2)]
+        for task in [split] + followers:
             task.result()
 
     server.kill()
-    server.wait()
-    server = start()
+    server.start()
 
     first = whole + 1
-    split = f"OK {first} open area={AREA} lead={name(0)} parents={whole}"
-    expect(0, f"FIND {name(0)} {name(0)}", split)
-    expect(0, f"ANCESTRY {first}", "OK", listed=first)
-    expect(0, "CHANGES 0", f"OK {3 * SPOKES + 2}", listed=whole + SPOKES)
+    found = f"OK {first} open area={AREA} lead={name(0)} parents={whole}"
+    call(0).expect(f"FIND {name(0)} {name(0)}", found)
+    call(0).expect(f"ANCESTRY {first}", "OK", listed=first)
+    call(0).expect("CHANGES 0", f"OK {3 * SPOKES + 2}", listed=whole + SPOKES)
     for district, listed in [(0, 20_001), (HUB, 1), (HUB + 1, 0)]:
-        expect(district, "CHANGES 0 MINE", f"OK {3 * SPOKES + 2}", listed=listed)
-    expect(HUB, "DUTIES", "OK", listed=SPOKES)
-
-    server.terminate()
-    assert server.wait(30) == 0
-finally:
-    server.kill()
+        call(district).expect("CHANGES 0 MINE", f"OK {3 * SPOKES + 2}", listed=listed)
+    call(HUB).expect("DUTIES", "OK", listed=SPOKES)
+    server.stop()
