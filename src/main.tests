@@ -5,6 +5,7 @@ import tasks
 import server/scenarios { checkpoint, power_loss, send_sigterm, set_disk_fault, start, write_bytes }
 import ./drafts
 import ./model
+import ./survey_texts { survey_text, usual_survey }
 
 with scenarios
 
@@ -32,8 +33,8 @@ fn expect_closed(connection: Str, lines: Str, last_reply: Str) {
 test "nothing is read or changed without a district's token" {
   with_server(() => {
     expect_closed("a", "REVISION", "ERR unauthorized")
-    expect_closed("b", "SURVEY 1\nEND", "ERR unauthorized")
-    expect_closed("c", "AUTH secret-token-of-north\nSURVEY 1\nEND", "ERR unauthorized")
+    expect_closed("b", survey_text(1, []), "ERR unauthorized")
+    expect_closed("c", "AUTH secret-token-of-north\n{survey_text(1, [])}", "ERR unauthorized")
     sign_in("west", "west")
     expect send("west", "REVISION") == "OK 0"
   })
@@ -42,11 +43,11 @@ test "nothing is read or changed without a district's token" {
 test "each district's revisions come in order, and the latest can be sent again" {
   with_server(() => {
     for district in ["west", "east"] { sign_in(district, district) }
-    expect send("west", "SURVEY 0\nEND") == "ERR stale 0"
-    expect send("west", "SURVEY 1\nEND\nSURVEY 2\r\nEND\r") == "OK 1\nOK 2"
-    expect send("west", "SURVEY 2\nEND") == "OK 2"
-    expect send("west", "SURVEY 1\nEND") == "ERR stale 2"
-    expect send("west", "SURVEY 4\nEND") == "ERR stale 2"
+    expect send_survey("west", 0, []) == "ERR stale 0"
+    expect send("west", "{survey_text(1, [])}\nSURVEY 2\r\nEND\r") == "OK 1\nOK 2"
+    expect send_survey("west", 2, []) == "OK 2"
+    expect send_survey("west", 1, []) == "ERR stale 2"
+    expect send_survey("west", 4, []) == "ERR stale 2"
     expect send("east", "REVISION") == "OK 0"
   })
 }
@@ -54,8 +55,8 @@ test "each district's revisions come in order, and the latest can be sent again"
 test "a bad line closes the connection, and the lines after it aren't run" {
   with_server(() => {
     for connection in ["a", "b", "c", "d"] { sign_in(connection, "west") }
-    expect_closed("a", "HELLO\nSURVEY 1\nEND", "ERR syntax")
-    expect_closed("b", "SURVEY 1\nHELLO\nEND", "ERR syntax")
+    expect_closed("a", "HELLO\n{survey_text(1, [])}", "ERR syntax")
+    expect_closed("b", survey_text(1, ["HELLO"]), "ERR syntax")
     expect_closed("c", "x".repeat(2_000), "ERR too-large")
     expect send("d", "REVISION") == "OK 0"
   })
@@ -117,49 +118,49 @@ test "it doesn't start if a district's name couldn't be sent in a reply" {
 test "a cell is in one district's ground at most, until that district gives it up" {
   with_server(() => {
     for district in ["west", "east"] { sign_in(district, district) }
-    expect send("west", "SURVEY 1\nGROUND 0,0 9,9\nEND") == "OK 1"
-    expect send("east", "SURVEY 1\nGROUND 9,5 19,9\nEND") == "ERR overlap 9,5"
+    expect send_survey("west", 1, ["GROUND 0,0 9,9"]) == "OK 1"
+    expect send_survey("east", 1, ["GROUND 9,5 19,9"]) == "ERR overlap 9,5"
     expect send("east", "REVISION") == "OK 0"
-    expect send("west", "SURVEY 1\nGROUND 0,0 8,9\nEND") == "ERR stale 1"
-    expect send("west", "SURVEY 2\nGROUND 0,0 8,9\nEND") == "OK 2"
-    expect send("east", "SURVEY 1\nGROUND 9,5 19,9\nEND") == "OK 1"
+    expect send_survey("west", 1, ["GROUND 0,0 8,9"]) == "ERR stale 1"
+    expect send_survey("west", 2, ["GROUND 0,0 8,9"]) == "OK 2"
+    expect send_survey("east", 1, ["GROUND 9,5 19,9"]) == "OK 1"
   })
 }
 
 test "a survey's ground is 50,000 rows at most" {
   with_server(() => {
     sign_in("west", "west")
-    expect_closed("west", "SURVEY 1\nGROUND 0,1 9,50000\nGROUND 0,0 0,0\nEND", "ERR too-large")
+    expect_closed("west", survey_text(1, ["GROUND 0,1 9,50000", "GROUND 0,0 0,0"]), "ERR too-large")
   })
 }
 
 test "a survey's territory is 50,000 rows at most, counted apart from its ground" {
-  body = "GROUND 0,1 9,50000\nTERRITORY 0,1 9,50000"
+  lines: List<Text> = ["GROUND 0,1 9,50000", "TERRITORY 0,1 9,50000"]
   with_server(() => {
     sign_in("west", "west")
-    expect send("west", "SURVEY 1\n{body}\nEND") == "OK 1"
-    expect_closed("west", "SURVEY 2\n{body}\nTERRITORY 0,0 0,0\nEND", "ERR too-large")
+    expect send_survey("west", 1, lines) == "OK 1"
+    expect_closed("west", survey_text(2, lines + ["TERRITORY 0,0 0,0"]), "ERR too-large")
   })
 }
 
 test "a survey has 10,000 patches at most" {
   // The largest is read to its end. Its revision is out of turn, to spare stitching it here.
-  patches = List.filled_by(10_000, at => "PATCH p{at} 1\n").join("")
+  patches = List.filled_by(10_000, at => "PATCH p{at} 1")
   with_server(() => {
     for connection in ["west", "later"] { sign_in(connection, "west") }
-    expect send("west", "SURVEY 2\n{patches}END") == "ERR stale 0"
-    expect_closed("west", "SURVEY 1\n{patches}PATCH more 1\nEND", "ERR too-large")
+    expect send_survey("west", 2, patches) == "ERR stale 0"
+    expect_closed("west", survey_text(1, patches + ["PATCH more 1"]), "ERR too-large")
     expect send("later", "REVISION\nCHANGES 0") == "OK 0\nOK 0"
   })
 }
 
 test "a survey lists 50,000 cells at most, in one patch or in several" {
-  body = "GROUND 0,0 9,9\nPATCH ditch 1{" 9,5".repeat(50_000)}"
+  ditch = "ditch 1{" 9,5".repeat(50_000)}"
   one_more = each(" 9,6", "\nPATCH verge 1 9,6")
   with_server(() => {
     for connection in ["west", "later"] { sign_in(connection, "west") }
-    expect send("west", "SURVEY 1\n{body}\nEND") == "OK 1"
-    expect_closed("west", "SURVEY 2\n{body}{one_more}\nEND", "ERR too-large")
+    file_patches("west", 1, [ditch])
+    expect_closed("west", usual_survey("west", 2, [ditch + one_more]), "ERR too-large")
     expect send("later", "REVISION") == "OK 1"
   })
 }
@@ -167,10 +168,9 @@ test "a survey lists 50,000 cells at most, in one patch or in several" {
 test "a survey that contradicts itself is rejected whole" {
   with_server(() => {
     sign_in("west", "west")
-    head = "SURVEY 1\nGROUND 0,0 9,9"
-    expect send("west", "{head}\nPATCH a 5\nPATCH b 5\nPATCH a 6\nEND") == "ERR duplicate a"
-    expect send("west", "{head}\nPATCH a 5 9,9 10,9\nEND") == "ERR outside 10,9"
-    expect send("west", "{head}\nPATCH a 5 9,9\nPATCH b 5 9,9\nEND") == "ERR shared-cell 9,9"
+    expect send("west", usual_survey("west", 1, ["a 5", "b 5", "a 6"])) == "ERR duplicate a"
+    expect send("west", usual_survey("west", 1, ["a 5 9,9 10,9"])) == "ERR outside 10,9"
+    expect send("west", usual_survey("west", 1, ["a 5 9,9", "b 5 9,9"])) == "ERR shared-cell 9,9"
     expect send("west", "REVISION") == "OK 0"
   })
 }
@@ -178,7 +178,7 @@ test "a survey that contradicts itself is rejected whole" {
 test "a patch isn't called contained when its district has surveyed nothing" {
   with_server(() => {
     sign_in("west", "west")
-    expect send("west", "SURVEY 1\nPATCH ditch 30\nEND\nFIND west ditch")
+    expect send("west", "{survey_text(1, ["PATCH ditch 30"])}\nFIND west ditch")
       == "ERR no-ground\nERR unknown"
   })
 }
@@ -186,7 +186,7 @@ test "a patch isn't called contained when its district has surveyed nothing" {
 test "a revision can only be sent again with the same patches" {
   with_server(() => {
     sign_in("west", "west")
-    survey = "SURVEY 1\nGROUND 0,0 9,9\nPATCH b 5 9,9\nPATCH a 5\nEND"
+    survey = usual_survey("west", 1, ["b 5 9,9", "a 5"])
     for _ in 0..2 { expect send("west", survey) == "OK 1" }
     expect send("west", survey.replace("a 5", "a 6")) == "ERR stale 1"
   })
@@ -195,31 +195,31 @@ test "a revision can only be sent again with the same patches" {
 test "a revision can be sent again with its lines in another order" {
   with_server(() => {
     sign_in("west", "west")
-    lines = ["GROUND 0,5 9,9", "GROUND 0,0 9,4", "PATCH b 5 9,9", "PATCH a 5"]
-    expect send("west", "SURVEY 1\n{lines.join("\n")}\nEND") == "OK 1"
-    expect send("west", "SURVEY 1\n{lines.reversed().join("\n")}\nEND") == "OK 1"
+    lines: List<Text> = ["GROUND 0,5 9,9", "GROUND 0,0 9,4", "PATCH b 5 9,9", "PATCH a 5"]
+    expect send_survey("west", 1, lines) == "OK 1"
+    expect send_survey("west", 1, lines.reversed()) == "OK 1"
   })
 }
 
 test "a revision can be sent again with a patch's cells listed another way, but not with others" {
   with_server(() => {
     sign_in("west", "west")
-    for cells in ["9,1 9,2", "9,2 9,1", "9,1 9,2 9,1"] { file_survey("west", 1, ["a 5 {cells}"]) }
+    for cells in ["9,1 9,2", "9,2 9,1", "9,1 9,2 9,1"] { file_patches("west", 1, ["a 5 {cells}"]) }
     for cells in ["9,1", "9,1 9,1", "9,1 9,2 9,3"] {
-      expect send("west", survey_text("west", 1, ["a 5 {cells}"])) == "ERR stale 1"
+      expect send("west", usual_survey("west", 1, ["a 5 {cells}"])) == "ERR stale 1"
     }
   })
 }
 
 test "a repeat has the same territory rectangles, in any order, and they can't overlap" {
-  (low, high) = ("TERRITORY 0,0 9,4\n", "TERRITORY 0,5 9,9\n")
+  (low, high) = ("TERRITORY 0,0 9,4", "TERRITORY 0,5 9,9")
+  different: List<List<Text>> = [[low, high, low], [], [low], ["TERRITORY 0,0 9,9"]]
   with_server(() => {
     sign_in("west", "west")
-    expect send("west", "SURVEY 1\n{low}TERRITORY 9,4 9,9\nEND") == "ERR overlap 9,4"
-    for lines in [low + high, high + low] { expect send("west", "SURVEY 1\n{lines}END") == "OK 1" }
-    for lines in [low + high + low, "", low, "TERRITORY 0,0 9,9\n"] {
-      expect send("west", "SURVEY 1\n{lines}END") == "ERR stale 1"
-    }
+    expect send_survey("west", 1, [low, "TERRITORY 9,4 9,9"]) == "ERR overlap 9,4"
+    expect send_survey("west", 1, [low, high]) == "OK 1"
+    expect send_survey("west", 1, [high, low]) == "OK 1"
+    for lines in different { expect send_survey("west", 1, lines) == "ERR stale 1" }
   })
 }
 
@@ -227,33 +227,28 @@ test "territory isn't surveyed ground, and a change to it isn't announced" {
   (ground, territory, ditch) = ("GROUND 0,0 9,9", "TERRITORY 5,0 19,9", "PATCH ditch 30 9,5")
   with_server(() => {
     sign_in("west", "west")
-    expect send("west", "SURVEY 1\n{territory}\n{ditch}\nEND") == "ERR no-ground"
-    expect send("west", "SURVEY 1\n{ground}\n{territory}\n{ditch} 10,5\nEND") == "ERR outside 10,5"
-    for at, more in ["", "{territory}\n", ""] {
-      expect send("west", "SURVEY {at + 1}\n{ground}\n{ditch}\n{more}END") == "OK {at + 1}"
+    expect send_survey("west", 1, [territory, ditch]) == "ERR no-ground"
+    expect send_survey("west", 1, [ground, territory, "{ditch} 10,5"]) == "ERR outside 10,5"
+    revisions: List<List<Text>> = [[ground, ditch], [ground, ditch, territory], [ground, ditch]]
+    for at, lines in revisions {
+      expect send_survey("west", at + 1, lines) == "OK {at + 1}"
       expect send("west", "CHANGES 0") == "CHANGE 1 1 open area=30 lead=west parents=-\nOK 1"
     }
   })
 }
 
-// West's ground ends at x = 9, and east's begins at x = 10.
-fn survey_text(district: Str, revision: Int, patches: [Str]) -> Text {
-  ground = if district == "west" { "0,0 9,9" } else { "10,0 19,9" }
-  "SURVEY {revision}\nGROUND {ground}\n{patches.map(patch => "PATCH {patch}\n").join("")}END"
-}
-
-fn file_survey(district: Str, revision: Int, patches: [Str]) {
-  expect send(district, survey_text(district, revision, patches)) == "OK {revision}"
+fn file_patches(district: Str, revision: Int, patches: [Str]) {
+  expect send(district, usual_survey(district, revision, patches)) == "OK {revision}"
 }
 
 test "an infestation is open until the other side is surveyed, and again if that's withdrawn" {
   with_server(() => {
     for district in ["west", "east"] { sign_in(district, district) }
-    file_survey("west", 1, ["ditch 30 9,5"])
+    file_patches("west", 1, ["ditch 30 9,5"])
     expect send("east", "FIND west ditch") == "OK 1 open area=30 lead=west parents=-"
-    file_survey("east", 1, ["bank 45 10,6"])
+    file_patches("east", 1, ["bank 45 10,6"])
     expect send("west", "FIND east bank") == "OK 1 contained area=75 lead=east parents=-"
-    expect send("east", "SURVEY 2\nEND") == "OK 2"
+    expect send_survey("east", 2, []) == "OK 2"
     expect send("west", "SHOW 1") == "OK 1 open area=30 lead=west parents=-"
     for query in ["FIND east bank", "SHOW 0", "SHOW 2"] {
       expect send("west", query) == "ERR unknown"
@@ -264,10 +259,10 @@ test "an infestation is open until the other side is surveyed, and again if that
 // 1 and 2 merge into 3, which splits into 4 and 5.
 fn merge_and_split() {
   for district in ["west", "east"] { sign_in(district, district) }
-  file_survey("west", 1, ["ditch 30 9,2", "verge 20 9,7"])
-  file_survey("east", 1, ["bank 45 10,2 10,7"])
+  file_patches("west", 1, ["ditch 30 9,2", "verge 20 9,7"])
+  file_patches("east", 1, ["bank 45 10,2 10,7"])
   expect send("west", "FIND west verge") == "OK 3 contained area=95 lead=west parents=1,2"
-  file_survey("east", 2, ["low-bank 5 10,2", "high-bank 25 10,7"])
+  file_patches("east", 2, ["low-bank 5 10,2", "high-bank 25 10,7"])
 }
 
 test "a merge or a split ends an identity, and so does clearing" {
@@ -277,9 +272,9 @@ test "a merge or a split ends an identity, and so does clearing" {
     expect send("west", "FIND west ditch") == "OK 4 contained area=35 lead=west parents=3"
     expect send("west", "FIND west verge") == "OK 5 contained area=45 lead=east parents=3"
 
-    file_survey("west", 2, ["ditch 30 9,2"])
+    file_patches("west", 2, ["ditch 30 9,2"])
     expect send("west", "SHOW 5") == "OK 5 contained area=25 lead=east parents=3"
-    file_survey("east", 3, [])
+    file_patches("east", 3, [])
     expect send("west", "SHOW 5") == "OK 5 ended parents=3 children=-"
   })
 }
@@ -296,7 +291,7 @@ test "the changes bring a caller up to date, with parents before their children"
       OK 8
       """
 
-    file_survey("west", 2, ["verge 20 9,7", "ditch 30 9,2"])
+    file_patches("west", 2, ["verge 20 9,7", "ditch 30 9,2"])
     expect send("west", "CHANGES 8") == "OK 8"
     expect send("west", "CHANGES 9") == "ERR unknown"
   })
@@ -305,10 +300,10 @@ test "the changes bring a caller up to date, with parents before their children"
 test "a caller who is behind isn't told that an open infestation was contained" {
   with_server(() => {
     for district in ["west", "east"] { sign_in(district, district) }
-    file_survey("east", 1, [])
-    file_survey("west", 1, ["ditch 30 9,5"])
+    file_patches("east", 1, [])
+    file_patches("west", 1, ["ditch 30 9,5"])
     expect send("west", "CHANGES 0") == "CHANGE 1 1 contained area=30 lead=west parents=-\nOK 1"
-    expect send("east", "SURVEY 2\nEND") == "OK 2"
+    expect send_survey("east", 2, []) == "OK 2"
     for after in 0..=1 {
       expect send("west", "CHANGES {after}") == "CHANGE 2 1 open area=30 lead=west parents=-\nOK 2"
     }
@@ -323,7 +318,7 @@ test "an infestation lists its parts, and a change to them is announced" {
     expect send("west", "PARTS 3") == "OK 3 ended parents=1,2 children=4,5"
     expect send("west", "PARTS 6") == "ERR unknown"
 
-    file_survey("west", 2, ["drain 30 9,2", "verge 20 9,7"])
+    file_patches("west", 2, ["drain 30 9,2", "verge 20 9,7"])
     expect send("west", "CHANGES 8") == "CHANGE 9 {four}\nOK 9"
   })
 }
@@ -331,7 +326,7 @@ test "an infestation lists its parts, and a change to them is announced" {
 test "an ancestor is listed once, however many ways lead to it" {
   with_server(() => {
     merge_and_split()
-    file_survey("east", 3, ["bank 45 10,2 10,7"])
+    file_patches("east", 3, ["bank 45 10,2 10,7"])
     expect send("west", "ANCESTRY 6") == """
       INFESTATION 6 contained area=95 lead=west parents=4,5
       INFESTATION 5 ended parents=3 children=6
@@ -354,9 +349,9 @@ test "surveys that arrive together are stitched, and of two rivals only one is t
     (west, rival, east) = simulate(
       only: [],
       () => tasks.all(
-        () => send("west", survey_text("west", 1, ["ditch 30 9,5"])),
-        () => send("rival", survey_text("west", 1, ["ditch 50 9,5"])),
-        () => send("east", survey_text("east", 1, ["bank 45 10,5"])),
+        () => send("west", usual_survey("west", 1, ["ditch 30 9,5"])),
+        () => send("rival", usual_survey("west", 1, ["ditch 50 9,5"])),
+        () => send("east", usual_survey("east", 1, ["bank 45 10,5"])),
       ),
     )
 
@@ -371,7 +366,7 @@ test "of districts that ask for one cell together, as ground or as territory, on
     for district in drafts.districts { sign_in(district, district) }
     replies = simulate(only: [], () => tasks.map(drafts.districts, district => {
       kind = if district == "middle" { "GROUND" } else { "TERRITORY" }
-      send(district, "SURVEY 1\n{kind} 5,5 5,5\nEND")
+      send_survey(district, 1, ["{kind} 5,5 5,5"])
     }))
 
     winner = drafts.districts[replies.find("OK 1") else panic("nobody got it")]
@@ -382,7 +377,7 @@ test "of districts that ask for one cell together, as ground or as territory, on
 test "a survey that's cut off changes nothing" {
   with_server(() => {
     for connection in ["west", "dropped"] { sign_in(connection, "west") }
-    file_survey("west", 1, ["ditch 30 9,5"])
+    file_patches("west", 1, ["ditch 30 9,5"])
     expect send("dropped", "SURVEY 2\nGROUND 0,0 9,9") == ""
     scenarios.close("dropped")
     expect send("west", "REVISION\nSHOW 1") == "OK 1\nOK 1 open area=30 lead=west parents=-"
@@ -393,17 +388,17 @@ test "a full disk turns surveys away until there's room, and queries go on" {
   with_server(() => {
     sign_in("west", "west")
     set_disk_fault(:full)
-    expect send("west", survey_text("west", 1, ["ditch 30 9,5"])) == "ERR try-later"
+    expect send("west", usual_survey("west", 1, ["ditch 30 9,5"])) == "ERR try-later"
     expect send("west", "CHANGES 0") == "OK 0"
     set_disk_fault(:ok)
-    file_survey("west", 1, ["ditch 30 9,5"])
+    file_patches("west", 1, ["ditch 30 9,5"])
   })
 }
 
 test "a survey whose sync fails is unconfirmed, and isn't confirmed until it's saved" {
   with_server(() => {
     sign_in("west", "west")
-    survey = survey_text("west", 1, ["ditch 30 9,5"])
+    survey = usual_survey("west", 1, ["ditch 30 9,5"])
     set_disk_fault(:error)
     expect send("west", survey) == "ERR unconfirmed"
     expect send("west", survey) == "ERR try-later"
@@ -418,7 +413,7 @@ test "a repeat isn't confirmed while the first copy is still on its way to the d
   with_server(() => {
     for connection in ["first", "repeat", "reader"] { sign_in(connection, "west") }
     set_disk_fault(:slow(30s))
-    survey = survey_text("west", 1, ["ditch 30 9,5"])
+    survey = usual_survey("west", 1, ["ditch 30 9,5"])
     for connection in ["first", "repeat"] { expect send(connection, survey) == "" }
     expect send("reader", "REVISION") == "OK 0"
 
@@ -444,8 +439,8 @@ test "whatever fails, a merge is saved whole or not at all, and a confirmed one 
 
   with_server(() => {
     for district in ["west", "east"] { sign_in(district, district) }
-    file_survey("west", 1, ["ditch 30 9,2", "verge 20 9,7"])
-    bridge = survey_text("east", 1, ["bank 45 10,2 10,7"])
+    file_patches("west", 1, ["ditch 30 9,2", "verge 20 9,7"])
+    bridge = usual_survey("east", 1, ["bank 45 10,2 10,7"])
     reply = simulate(() => send("east", bridge))
 
     sign_in("retry", "east")
@@ -463,15 +458,14 @@ test "whatever fails, a merge is saved whole or not at all, and a confirmed one 
 test "a long reply shows one version of the map, though a survey is saved partway through it" {
   with_server(() => {
     for district in ["west", "east"] { sign_in(district, district) }
-    patches = List.filled_by(2_500, at => "{at.zero_pad(64)} 1 9,{at}")
-    lines = patches.map(patch => "PATCH {patch}\n").join("")
-    expect send("west", "SURVEY 1\nGROUND 0,0 9,2499\n{lines}END") == "OK 1"
+    patches = List.filled_by(2_500, at => "PATCH {at.zero_pad(64)} 1 9,{at}")
+    expect send_survey("west", 1, ["GROUND 0,0 9,2499"] + patches) == "OK 1"
 
     // East doesn't read yet, so the server has to wait after the first 64 KB of 190.
     head = write_bytes("east", "PARTS 1\n", 0s)
     expect not head.bytes().contains("OK")
     scenarios.wait(1s)
-    file_survey("west", 2, [])
+    file_patches("west", 2, [])
 
     whole = (head.bytes() + write_bytes("east", "", 10s).bytes()).utf8_lossy()
     expect whole.count("PART ") == 2_500
@@ -483,13 +477,13 @@ test "a long list of gaps shows one version of the map too" {
   with_server(() => {
     for district in ["west", "east"] { sign_in(district, district) }
     cells = List.filled_by(9_000, y => " 9,{y + 1}").join("")
-    body = "TERRITORY 10,0 10,9001\nGROUND 0,0 9,9001\nPATCH ditch 1{cells}"
-    expect send("west", "SURVEY 1\n{body}\nEND") == "OK 1"
+    lines: List<Text> = ["TERRITORY 10,0 10,9001", "GROUND 0,0 9,9001", "PATCH ditch 1{cells}"]
+    expect send_survey("west", 1, lines) == "OK 1"
 
     head = write_bytes("east", "GAPS 1\n", 0s)
     expect not head.bytes().contains("OK")
     scenarios.wait(1s)
-    file_survey("west", 2, [])
+    file_patches("west", 2, [])
 
     gaps = List.filled_by(9_002, y => "GAP 10,{y} west\n").join("")
     expect (head.bytes() + write_bytes("east", "", 10s).bytes()).utf8_lossy()
@@ -500,14 +494,14 @@ test "a long list of gaps shows one version of the map too" {
 test "a long list of duties shows one version of the map too" {
   with_server(() => {
     for district in ["west", "east"] { sign_in(district, district) }
-    patches = List.filled_by(3_000, at => "PATCH p{at} 1 9,{2 * at + 1}\n").join("")
-    expect send("east", "SURVEY 1\nTERRITORY 10,0 10,6000\nEND") == "OK 1"
-    expect send("west", "SURVEY 1\nGROUND 0,0 9,6000\n{patches}END") == "OK 1"
+    patches = List.filled_by(3_000, at => "PATCH p{at} 1 9,{2 * at + 1}")
+    expect send_survey("east", 1, ["TERRITORY 10,0 10,6000"]) == "OK 1"
+    expect send_survey("west", 1, ["GROUND 0,0 9,6000"] + patches) == "OK 1"
 
     head = write_bytes("east", "DUTIES\n", 0s)
     expect not head.bytes().contains("OK")
     scenarios.wait(1s)
-    file_survey("west", 2, [])
+    file_patches("west", 2, [])
 
     duties =
       List.filled_by(3_000, at => "DUTY yours=3 gaps=3 {at + 1} open area=1 lead=west parents=-\n")
@@ -521,13 +515,13 @@ test "a long list of changes shows one version of the map too, though it's read 
   with_server(() => {
     sign_in("west", "west")
     sign_in("reader", reader)
-    patches = List.filled_by(3_000, at => "PATCH p{at} 1\n").join("")
-    expect send("west", "SURVEY 1\nGROUND 0,0 9,9\n{patches}END") == "OK 1"
+    patches = List.filled_by(3_000, at => "PATCH p{at} 1")
+    expect send_survey("west", 1, ["GROUND 0,0 9,9"] + patches) == "OK 1"
 
     head = write_bytes("reader", request, 0s)
     expect not head.bytes().contains("OK")
     scenarios.wait(1s)
-    file_survey("west", 2, [])
+    file_patches("west", 2, [])
 
     whole = (head.bytes() + write_bytes("reader", "", 10s).bytes()).utf8_lossy()
     expect whole.count("CHANGE ") == 3_000 and whole.count(" contained ") == 3_000
@@ -554,17 +548,17 @@ test "the server agrees with the model, though the power fails between surveys" 
   })
 }
 
-fn send_survey(connection: Str, revision: Int, lines: [Str]) -> Text {
-  send(connection, "SURVEY {revision}\n{lines.join("\n")}\nEND")
+fn send_survey(connection: Str, revision: Int, lines: [Text]) -> Text {
+  send(connection, survey_text(revision, lines))
 }
 
 test "three districts follow their gaps and duties, as land is surveyed and changes hands" {
   settings = ["--listen", "127.0.0.1:8090", "{tokens},north:secret-token-of-north"]
   scenarios.run(main, settings: settings, () => {
     for district in ["west", "east", "north"] { sign_in(district, district) }
-    west = "TERRITORY 0,0 9,19\nGROUND 0,0 9,9\nPATCH ditch 30 9,2"
+    west: List<Text> = ["TERRITORY 0,0 9,19", "GROUND 0,0 9,9", "PATCH ditch 30 9,2"]
     (verge, two) = ("PATCH verge 50 9,9", "2 open area=50 lead=west parents=-")
-    expect send_survey("west", 1, [west, verge]) == "OK 1"
+    expect send_survey("west", 1, west + [verge]) == "OK 1"
     expect send("west", "GAPS 3") == "ERR unknown"
     expect send("west", "GAPS 2") == """
       GAP 10,8 ?
@@ -586,7 +580,7 @@ test "three districts follow their gaps and duties, as land is surveyed and chan
       """
 
     // Nobody else can take its land.
-    expect send_survey("west", 2, [west, verge, "GROUND 10,9 10,9"]) == "ERR trespass 10,9 east"
+    expect send_survey("west", 2, west + [verge, "GROUND 10,9 10,9"]) == "ERR trespass 10,9 east"
     expect send("west", "REVISION") == "OK 1"
     expect send_survey("north", 1, ["TERRITORY 19,9 25,15"]) == "ERR trespass 19,9 east"
     expect send_survey("north", 1, ["TERRITORY 30,0 35,5", "TERRITORY 35,5 40,9"])
@@ -622,7 +616,7 @@ test "three districts follow their gaps and duties, as land is surveyed and chan
     expect send("north-2", "DUTIES") == duties
 
     // West clears the verge.
-    expect send_survey("west-2", 2, [west]) == "OK 2"
+    expect send_survey("west-2", 2, west) == "OK 2"
     expect send("west-2", "GAPS 2") == "OK 2 ended parents=- children=-"
     expect send("west-2", "DUTIES") == "OK"
   })
@@ -633,7 +627,7 @@ test "three districts follow just their own infestations" {
   scenarios.run(main, settings: settings, () => {
     for district in ["west", "east", "north"] { sign_in(district, district) }
     expect send("west", "CHANGES 0 MINE") == "OK 0"
-    file_survey("west", 1, ["ditch 30 9,2", "verge 20 9,7"])
+    file_patches("west", 1, ["ditch 30 9,2", "verge 20 9,7"])
     expect send("east", "CHANGES 0 MINE") == "OK 2"
     expect send("west", "CHANGES 0 MINE") == """
       CHANGE 1 1 open area=30 lead=west parents=-
@@ -642,8 +636,8 @@ test "three districts follow just their own infestations" {
       """
 
     // A duty isn't a part.
-    east = "TERRITORY 10,0 19,9\nPATCH bank 10 10,2\nPATCH pond 5"
-    expect send_survey("east", 1, [east, "GROUND 10,0 19,4"]) == "OK 1"
+    east: List<Text> = ["TERRITORY 10,0 19,9", "PATCH bank 10 10,2", "PATCH pond 5"]
+    expect send_survey("east", 1, east + ["GROUND 10,0 19,4"]) == "OK 1"
     expect send("east", "DUTIES") == "DUTY yours=3 gaps=3 2 open area=20 lead=west parents=-\nOK"
     third = "CHANGE 3 1 contained area=40 lead=west parents=-\n"
     fourth = "CHANGE 4 3 contained area=5 lead=east parents=-\n"
@@ -651,13 +645,13 @@ test "three districts follow just their own infestations" {
     expect send("west", "CHANGES 2 MINE") == "{third}OK 4"
 
     // It doesn't matter who leads.
-    file_survey("west", 2, ["ditch 8 9,2", "verge 20 9,7"])
+    file_patches("west", 2, ["ditch 8 9,2", "verge 20 9,7"])
     fifth = "CHANGE 5 1 contained area=18 lead=east parents=-\n"
     for district in ["west", "east"] { expect send(district, "CHANGES 4 MINE") == "{fifth}OK 5" }
     expect send("north", "CHANGES 4 MINE") == "OK 5"
 
     // Nor whose survey made the change.
-    expect send_survey("east", 2, [east, "GROUND 10,0 19,9"]) == "OK 2"
+    expect send_survey("east", 2, east + ["GROUND 10,0 19,9"]) == "OK 2"
     sixth = "CHANGE 6 2 contained area=20 lead=west parents=-\n"
     expect send("west", "CHANGES 5 MINE") == "{sixth}OK 6"
     expect send("east", "CHANGES 5 MINE") == "OK 6"
@@ -681,9 +675,9 @@ test "three districts follow just their own infestations" {
 test "a district hears that its infestation has ended, but not of relatives that were never its own" {
   with_server(() => {
     for district in drafts.districts { sign_in(district, district) }
-    file_survey("west", 1, ["ditch 30 9,2", "verge 20 9,7"])
-    file_survey("east", 1, ["bank 45 10,2 10,7", "pond 5"])
-    file_survey("east", 2, [])
+    file_patches("west", 1, ["ditch 30 9,2", "verge 20 9,7"])
+    file_patches("east", 1, ["bank 45 10,2 10,7", "pond 5"])
+    file_patches("east", 2, [])
     expect send("east", "CHANGES 0 MINE") == """
       CHANGE 7 3 ended parents=1,2 children=5,6
       CHANGE 8 4 ended parents=- children=-
@@ -699,13 +693,13 @@ test "a district hears that its infestation has ended, but not of relatives that
 test "a district that has left an infestation isn't left thinking that it's still contained" {
   with_server(() => {
     for district in ["west", "east"] { sign_in(district, district) }
-    file_survey("west", 1, ["ditch 30 9,2"])
-    file_survey("east", 1, ["bank 10 10,2"])
-    file_survey("west", 2, [])
+    file_patches("west", 1, ["ditch 30 9,2"])
+    file_patches("east", 1, ["bank 10 10,2"])
+    file_patches("west", 2, [])
     expect send("west", "CHANGES 2 MINE")
       == "CHANGE 3 1 contained area=10 lead=east parents=-\nOK 3"
 
-    file_survey("east", 2, ["bank 10 10,2 19,2"])
+    file_patches("east", 2, ["bank 10 10,2 19,2"])
     power_loss()
     start([])
     sign_in("later", "west")
@@ -719,11 +713,11 @@ test "a district that has left an infestation isn't left thinking that it's stil
 test "a district that follows its changes while a survey is saved gets all of that survey's or none" {
   with_server(() => {
     for district in ["west", "east"] { sign_in(district, district) }
-    file_survey("west", 1, ["ditch 30 9,2", "verge 20 9,7"])
+    file_patches("west", 1, ["ditch 30 9,2", "verge 20 9,7"])
     (_, seen) = simulate(
       only: [],
       () => tasks.all(
-        () => file_survey("east", 1, ["bank 45 10,2 10,7", "pond 5"]),
+        () => file_patches("east", 1, ["bank 45 10,2 10,7", "pond 5"]),
         () => send("west", "CHANGES 2 MINE"),
       ),
     )
@@ -742,13 +736,13 @@ test "districts that follow README.md's rule after a restore have the map as it 
   settings = ["--listen", "127.0.0.1:8090", "{tokens},north:secret-token-of-north"]
   scenarios.run(main, settings: settings, () => {
     sign_in("west", "west")
-    file_survey("west", 1, ["ditch 30 9,2"])
+    file_patches("west", 1, ["ditch 30 9,2"])
     send_sigterm()
     backup = saved_files()
 
     start([])
     sign_in("east", "east")
-    file_survey("east", 1, [])
+    file_patches("east", 1, [])
     contained = "1 contained area=30 lead=west parents=-"
     expect send("east", "CHANGES 0") == "CHANGE 2 {contained}\nOK 2"
 
@@ -764,9 +758,9 @@ test "districts that follow README.md's rule after a restore have the map as it 
       OK 2
       """
     expect send("west-2", "REVISION") == "OK 1"
-    expect send("west-2", survey_text("west", 2, ["ditch 30 9,2"])) == "OK 2"
+    expect send("west-2", usual_survey("west", 2, ["ditch 30 9,2"])) == "OK 2"
     expect send("east-2", "REVISION") == "OK 0"
-    expect send("east-2", survey_text("east", 1, [])) == "OK 1"
+    expect send("east-2", usual_survey("east", 1, [])) == "OK 1"
     expect send("west-2", "CHANGES 2") == "CHANGE 3 {contained}\nOK 3"
   })
 }
@@ -805,12 +799,12 @@ test "a patch keeps its identity when another is cleared, unless it takes that o
 test "renaming a patch that lists no cells reads as clearing, and so does handing one over" {
   with_server(() => {
     for district in ["west", "east"] { sign_in(district, district) }
-    file_survey("west", 1, ["ditch 30 9,2", "pond 5"])
-    file_survey("west", 2, ["ditch 30 9,2", "pool 5"])
+    file_patches("west", 1, ["ditch 30 9,2", "pond 5"])
+    file_patches("west", 2, ["ditch 30 9,2", "pool 5"])
     expect send("west", "SHOW 2") == "OK 2 ended parents=- children=-"
     expect send("west", "FIND west pool") == "OK 3 contained area=5 lead=west parents=-"
 
-    expect send("west", "SURVEY 3\nEND") == "OK 3"
+    expect send_survey("west", 3, []) == "OK 3"
     expect send_survey("east", 1, ["GROUND 0,0 9,9", "PATCH ditch 30 9,2"]) == "OK 1"
     expect send("east", "SHOW 1") == "OK 1 ended parents=- children=-"
     expect send("east", "FIND east ditch") == "OK 4 open area=30 lead=east parents=-"
@@ -820,16 +814,16 @@ test "renaming a patch that lists no cells reads as clearing, and so does handin
 // Leaves a server that has just started, and that will rewrite its history's files in a minute.
 // West's `count` patches have merged into the identity `count + 1`, and split again.
 fn restart_with_history(count: Size) {
-  land = "GROUND 0,0 9,{2 * count}\nTERRITORY 10,0 10,{2 * count}"
-  apart = List.filled_by(count, at => "PATCH p{at} 1 9,{2 * at + 1}").join("\n")
+  land: List<Text> = ["GROUND 0,0 9,{2 * count}", "TERRITORY 10,0 10,{2 * count}"]
+  apart = List.filled_by(count, at => "PATCH p{at} 1 9,{2 * at + 1}")
   merged = "PATCH p0 1{List.filled_by(count, at => " 9,{2 * at + 1}").join("")}"
   sign_in("early", "west")
-  expect send_survey("early", 1, [land, apart]) == "OK 1"
-  expect send_survey("early", 2, [land, merged]) == "OK 2"
+  expect send_survey("early", 1, land + apart) == "OK 1"
+  expect send_survey("early", 2, land + [merged]) == "OK 2"
   scenarios.wait(70s)
 
   sign_in("late", "west")
-  expect send_survey("late", 3, [land, apart]) == "OK 3"
+  expect send_survey("late", 3, land + apart) == "OK 3"
   scenarios.kill()
   start([])
 }
@@ -871,11 +865,11 @@ fn read_slowly(has_run_for: Duration, meanwhile: fn()) -> List<(Text, Text)> {
   })
 
   sign_in("east", "east")
-  expect send_survey("east", 1, ["GROUND 20,0 20,2999", chain.join("\n")]) == "OK 1"
+  expect send_survey("east", 1, ["GROUND 20,0 20,2999"] + chain) == "OK 1"
   scenarios.wait(has_run_for)
 
   sign_in("middle", "middle")
-  expect send("middle", "SURVEY 1\nEND") == "OK 1"
+  expect send_survey("middle", 1, []) == "OK 1"
   requests = ["CHANGES 0", "CHANGES 0 MINE", "ANCESTRY 2002", "PARTS 4002", "GAPS 4002", "DUTIES"]
   for request in requests { sign_in(request, "west") }
   fast = requests.map(request => send(request, request))
@@ -897,7 +891,7 @@ test "every long reply is whole if no new revision is accepted while it's read" 
   with_server(() => {
     replies = read_slowly(has_run_for, () => match event {
       :nothing => {}
-      :repeated_survey => { expect send("middle", "SURVEY 1\nEND") == "OK 1" }
+      :repeated_survey => { expect send_survey("middle", 1, []) == "OK 1" }
       :refused_survey => {
         expect send_survey("middle", 2, ["GROUND 0,0 0,0"]) == "ERR overlap 0,0"
       }
@@ -914,9 +908,10 @@ test "every long reply is whole if no new revision is accepted while it's read" 
 
 // A change of territory alone has no change number, but it does show in GAPS.
 test "a long reply that outlasts its version of the map is cut short, and never goes on in another" {
-  lines = each("TERRITORY 21,0 21,2999", "GROUND 19,0 19,2999\nPATCH bank 5 19,2999")
+  lines: List<Text> =
+    each(["TERRITORY 21,0 21,2999"], ["GROUND 19,0 19,2999", "PATCH bank 5 19,2999"])
   with_server(() => {
-    replies = read_slowly(30s, () => { expect send_survey("middle", 2, [lines]) == "OK 2" })
+    replies = read_slowly(30s, () => { expect send_survey("middle", 2, lines) == "OK 2" })
     for (slow, fast) in replies {
       expect slow == fast
         or (slow.strip_suffix("ERR try-later") is some(head) and fast.starts_with(head))
@@ -981,7 +976,7 @@ test "wherever the damage is, a request gets its sound reply, or the start of it
         stopped.add(query)
       }
 
-      replies = tasks.map([west, repeat], connection => send(connection, "SURVEY 4\nEND"))
+      replies = tasks.map([west, repeat], connection => send_survey(connection, 4, []))
       if replies == ["ERR damaged", "ERR damaged"] {
         expect send(west, "REVISION\nFIND west p0")
           == "OK 3\nOK 2002 open area=1 lead=west parents=2001"
@@ -1000,8 +995,8 @@ test "wherever the damage is, a request gets its sound reply, or the start of it
 test "if two patches swap names, both identities end, and each new one descends from both" {
   with_server(() => {
     sign_in("west", "west")
-    file_survey("west", 1, ["ditch 30 9,2", "verge 20 9,7"])
-    file_survey("west", 2, ["verge 30 9,2", "ditch 20 9,7"])
+    file_patches("west", 1, ["ditch 30 9,2", "verge 20 9,7"])
+    file_patches("west", 2, ["verge 30 9,2", "ditch 20 9,7"])
     expect send("west", "CHANGES 2") == """
       CHANGE 3 1 ended parents=- children=3,4
       CHANGE 4 2 ended parents=- children=3,4
@@ -1015,8 +1010,8 @@ test "if two patches swap names, both identities end, and each new one descends 
 test "a new revision that lists a patch's cells in another order is announced" {
   with_server(() => {
     sign_in("west", "west")
-    file_survey("west", 1, ["ditch 30 9,2 9,3"])
-    file_survey("west", 2, ["ditch 30 9,3 9,2"])
+    file_patches("west", 1, ["ditch 30 9,2 9,3"])
+    file_patches("west", 2, ["ditch 30 9,3 9,2"])
     expect send("west", "CHANGES 1") == "CHANGE 2 1 open area=30 lead=west parents=-\nOK 2"
   })
 }
@@ -1024,9 +1019,9 @@ test "a new revision that lists a patch's cells in another order is announced" {
 test "a patch that's reported again after it was cleared doesn't descend from the earlier one" {
   with_server(() => {
     sign_in("west", "west")
-    file_survey("west", 1, ["ditch 30 9,2"])
-    file_survey("west", 2, [])
-    file_survey("west", 3, ["ditch 30 9,2"])
+    file_patches("west", 1, ["ditch 30 9,2"])
+    file_patches("west", 2, [])
+    file_patches("west", 3, ["ditch 30 9,2"])
     expect send("west", "CHANGES 0 MINE") == """
       CHANGE 2 1 ended parents=- children=-
       CHANGE 3 2 open area=30 lead=west parents=-
@@ -1048,7 +1043,7 @@ test "a survey and its territory stay when the district's token is removed" {
   settings = ["--listen", "127.0.0.1:8090", "{tokens},north:secret-token-of-north"]
   scenarios.run(main, settings: settings, () => {
     sign_in("north", "north")
-    lines = ["TERRITORY 0,0 19,9", "GROUND 0,0 9,9", "PATCH pond 5 9,2"]
+    lines: List<Text> = ["TERRITORY 0,0 19,9", "GROUND 0,0 9,9", "PATCH pond 5 9,2"]
     expect send_survey("north", 1, lines) == "OK 1"
 
     send_sigterm()

@@ -2,6 +2,7 @@ import server/saved_state
 import ./model
 import ./protocol
 import ./queries { Progress, Sizes }
+import ./survey_texts { survey_text, usual_survey }
 import ./surveys { Name }
 
 // With tiny sizes, each line is a piece, and gaps and a district's own changes take several
@@ -84,17 +85,14 @@ test "the region's territory can be filled, but not passed, however full its gro
   var state = State {}
   state.districts.put("east", District { revision: 1, plots: [], load })
   for revision in 1..=2 - over {
-    expect file(edit state, "west", "SURVEY {revision}\nTERRITORY 0,0 9,1\nEND")
+    expect file(edit state, "west", survey_text(revision, ["TERRITORY 0,0 9,1"]))
       == if over > 0 { "ERR region-full" } else { "OK {revision}" }
   }
 }
 
 fn file_patches(edit state: State, district: Name, patches: [Str]) {
   revision = state.revision(district) + 1
-  ground = if district == "west" { "0,0 9,9" } else { "10,0 19,9" }
-  lines = patches.map(patch => "PATCH {patch}\n").join("")
-  expect file(edit state, district, "SURVEY {revision}\nGROUND {ground}\n{lines}END")
-    == "OK {revision}"
+  expect file(edit state, district, usual_survey(district, revision, patches)) == "OK {revision}"
 }
 
 test "changes from before departures were kept are listed for everyone, but later ones aren't" {
