@@ -9,9 +9,12 @@ import ./survey_texts { survey_text, usual_survey }
 
 with scenarios
 
-const tokens = "DISTRICT_TOKENS=west:secret-token-of-west,east:secret-token-of-east,middle:secret-token-of-middle"
+fn tokens_for(districts: [Str]) -> Text {
+  "DISTRICT_TOKENS={districts.map(name => "{name}:secret-token-of-{name}").join(",")}"
+}
 
 fn with_server(scenario: fn()) {
+  tokens = tokens_for(["west", "east", "middle", "north"])
   scenarios.run(main, settings: ["--listen", "127.0.0.1:8090", tokens], scenario)
 }
 
@@ -34,7 +37,7 @@ test "nothing is read or changed without a district's token" {
   with_server(() => {
     expect_closed("a", "REVISION", "ERR unauthorized")
     expect_closed("b", survey_text(1, []), "ERR unauthorized")
-    expect_closed("c", "AUTH secret-token-of-north\n{survey_text(1, [])}", "ERR unauthorized")
+    expect_closed("c", "AUTH secret-token-of-south\n{survey_text(1, [])}", "ERR unauthorized")
     sign_in("west", "west")
     expect send("west", "REVISION") == "OK 0"
   })
@@ -455,19 +458,23 @@ test "whatever fails, a merge is saved whole or not at all, and a confirmed one 
   })
 }
 
+// The reader doesn't read yet, so the server has to wait after the reply's first 64 KB. Meanwhile
+// west's second revision clears all its patches. Returns the whole reply.
+fn read_while_west_clears(reader: Str, request: Str) -> Text {
+  head = write_bytes(reader, "{request}\n", 0s)
+  expect not head.bytes().contains("OK")
+  scenarios.wait(1s)
+  file_patches("west", 2, [])
+  (head.bytes() + write_bytes(reader, "", 10s).bytes()).utf8_lossy()
+}
+
 test "a long reply shows one version of the map, though a survey is saved partway through it" {
   with_server(() => {
     for district in ["west", "east"] { sign_in(district, district) }
     patches = List.filled_by(2_500, at => "PATCH {at.zero_pad(64)} 1 9,{at}")
     expect send_survey("west", 1, ["GROUND 0,0 9,2499"] + patches) == "OK 1"
 
-    // East doesn't read yet, so the server has to wait after the first 64 KB of 190.
-    head = write_bytes("east", "PARTS 1\n", 0s)
-    expect not head.bytes().contains("OK")
-    scenarios.wait(1s)
-    file_patches("west", 2, [])
-
-    whole = (head.bytes() + write_bytes("east", "", 10s).bytes()).utf8_lossy()
+    whole = read_while_west_clears("east", "PARTS 1")
     expect whole.count("PART ") == 2_500
     expect whole.ends_with("\nOK 1 open area=2500 lead=west parents=-\n")
   })
@@ -480,13 +487,8 @@ test "a long list of gaps shows one version of the map too" {
     lines: List<Text> = ["TERRITORY 10,0 10,9001", "GROUND 0,0 9,9001", "PATCH ditch 1{cells}"]
     expect send_survey("west", 1, lines) == "OK 1"
 
-    head = write_bytes("east", "GAPS 1\n", 0s)
-    expect not head.bytes().contains("OK")
-    scenarios.wait(1s)
-    file_patches("west", 2, [])
-
     gaps = List.filled_by(9_002, y => "GAP 10,{y} west\n").join("")
-    expect (head.bytes() + write_bytes("east", "", 10s).bytes()).utf8_lossy()
+    expect read_while_west_clears("east", "GAPS 1")
       == "{gaps}OK 1 open area=1 lead=west parents=-\n"
   })
 }
@@ -498,32 +500,21 @@ test "a long list of duties shows one version of the map too" {
     expect send_survey("east", 1, ["TERRITORY 10,0 10,6000"]) == "OK 1"
     expect send_survey("west", 1, ["GROUND 0,0 9,6000"] + patches) == "OK 1"
 
-    head = write_bytes("east", "DUTIES\n", 0s)
-    expect not head.bytes().contains("OK")
-    scenarios.wait(1s)
-    file_patches("west", 2, [])
-
     duties =
       List.filled_by(3_000, at => "DUTY yours=3 gaps=3 {at + 1} open area=1 lead=west parents=-\n")
-    expect (head.bytes() + write_bytes("east", "", 10s).bytes()).utf8_lossy()
-      == "{duties.join("")}OK\n"
+    expect read_while_west_clears("east", "DUTIES") == "{duties.join("")}OK\n"
   })
 }
 
 test "a long list of changes shows one version of the map too, though it's read from the disk" {
-  (reader, request) = each(("east", "CHANGES 0\n"), ("west", "CHANGES 0 MINE\n"))
+  (reader, request) = each(("east", "CHANGES 0"), ("west", "CHANGES 0 MINE"))
   with_server(() => {
     sign_in("west", "west")
     sign_in("reader", reader)
     patches = List.filled_by(3_000, at => "PATCH p{at} 1")
     expect send_survey("west", 1, ["GROUND 0,0 9,9"] + patches) == "OK 1"
 
-    head = write_bytes("reader", request, 0s)
-    expect not head.bytes().contains("OK")
-    scenarios.wait(1s)
-    file_patches("west", 2, [])
-
-    whole = (head.bytes() + write_bytes("reader", "", 10s).bytes()).utf8_lossy()
+    whole = read_while_west_clears("reader", request)
     expect whole.count("CHANGE ") == 3_000 and whole.count(" contained ") == 3_000
     expect whole.ends_with("\nOK 3000\n")
   })
@@ -553,8 +544,7 @@ fn send_survey(connection: Str, revision: Int, lines: [Text]) -> Text {
 }
 
 test "three districts follow their gaps and duties, as land is surveyed and changes hands" {
-  settings = ["--listen", "127.0.0.1:8090", "{tokens},north:secret-token-of-north"]
-  scenarios.run(main, settings: settings, () => {
+  with_server(() => {
     for district in ["west", "east", "north"] { sign_in(district, district) }
     west: List<Text> = ["TERRITORY 0,0 9,19", "GROUND 0,0 9,9", "PATCH ditch 30 9,2"]
     (verge, two) = ("PATCH verge 50 9,9", "2 open area=50 lead=west parents=-")
@@ -623,8 +613,7 @@ test "three districts follow their gaps and duties, as land is surveyed and chan
 }
 
 test "three districts follow just their own infestations" {
-  settings = ["--listen", "127.0.0.1:8090", "{tokens},north:secret-token-of-north"]
-  scenarios.run(main, settings: settings, () => {
+  with_server(() => {
     for district in ["west", "east", "north"] { sign_in(district, district) }
     expect send("west", "CHANGES 0 MINE") == "OK 0"
     file_patches("west", 1, ["ditch 30 9,2", "verge 20 9,7"])
@@ -733,8 +722,7 @@ test "a district that follows its changes while a survey is saved gets all of th
 }
 
 test "districts that follow README.md's rule after a restore have the map as it is" {
-  settings = ["--listen", "127.0.0.1:8090", "{tokens},north:secret-token-of-north"]
-  scenarios.run(main, settings: settings, () => {
+  with_server(() => {
     sign_in("west", "west")
     file_patches("west", 1, ["ditch 30 9,2"])
     send_sigterm()
@@ -1040,14 +1028,13 @@ test "the grid's outer edge doesn't leave an infestation open" {
 }
 
 test "a survey and its territory stay when the district's token is removed" {
-  settings = ["--listen", "127.0.0.1:8090", "{tokens},north:secret-token-of-north"]
-  scenarios.run(main, settings: settings, () => {
+  with_server(() => {
     sign_in("north", "north")
     lines: List<Text> = ["TERRITORY 0,0 19,9", "GROUND 0,0 9,9", "PATCH pond 5 9,2"]
     expect send_survey("north", 1, lines) == "OK 1"
 
     send_sigterm()
-    start([tokens])
+    start([tokens_for(["west", "east", "middle"])])
     expect_closed("north-2", "AUTH secret-token-of-north", "ERR unauthorized")
     sign_in("east", "east")
     expect send_survey("east", 1, ["GROUND 19,9 25,15"]) == "ERR trespass 19,9 north"
