@@ -1,46 +1,25 @@
-// These tests run the real main on a simulated network, disk and clock.
-import random
+// A scene runs the real main on a simulated network, disk and clock. Those here start and stop the
+// server, and scenes/ has a file for each other subject.
 import sim
 import tasks
 import server/scenarios { checkpoint, power_loss, send_sigterm, set_disk_fault, start, write_bytes }
 import ./drafts
 import ./model
 import ./survey_texts { survey_text, usual_survey }
+import ./scenes/steps {
+  expect_closed, file_patches, history_files, restart_with_history, saved_files, send, send_survey,
+  sign_in,
+}
 
 with scenarios
 
-fn tokens_for(districts: [Str]) -> Text {
+pub fn tokens_for(districts: [Str]) -> Text {
   "DISTRICT_TOKENS={districts.map(name => "{name}:secret-token-of-{name}").join(",")}"
 }
 
-fn with_server(scenario: fn()) {
+pub fn with_server(scenario: fn()) {
   tokens = tokens_for(["west", "east", "middle", "north"])
   scenarios.run(main, settings: ["--listen", "127.0.0.1:8090", tokens], scenario)
-}
-
-// Sends lines on the named connection, which stays open, and returns the reply.
-fn send(connection: Str, lines: Str) -> Text {
-  write_bytes(connection, "{lines}\n", 10s).bytes().utf8_lossy().trim_end()
-}
-
-fn sign_in(connection: Str, district: Str) {
-  expect send(connection, "AUTH secret-token-of-{district}") == "OK {district}"
-}
-
-fn expect_closed(connection: Str, lines: Str, last_reply: Str) {
-  reply = write_bytes(connection, "{lines}\n", 10s)
-  expect reply.bytes().utf8_lossy() == "{last_reply}\n"
-  expect reply.is_closed()
-}
-
-test "nothing is read or changed without a district's token" {
-  with_server(() => {
-    expect_closed("a", "REVISION", "ERR unauthorized")
-    expect_closed("b", survey_text(1, []), "ERR unauthorized")
-    expect_closed("c", "AUTH secret-token-of-south\n{survey_text(1, [])}", "ERR unauthorized")
-    sign_in("west", "west")
-    expect send("west", "REVISION") == "OK 0"
-  })
 }
 
 test "each district's revisions come in order, and the latest can be sent again" {
@@ -53,50 +32,6 @@ test "each district's revisions come in order, and the latest can be sent again"
     expect send_survey("west", 4, []) == "ERR stale 2"
     expect send("east", "REVISION") == "OK 0"
   })
-}
-
-test "a bad line closes the connection, and the lines after it aren't run" {
-  with_server(() => {
-    for connection in ["a", "b", "c", "d"] { sign_in(connection, "west") }
-    expect_closed("a", "HELLO\n{survey_text(1, [])}", "ERR syntax")
-    expect_closed("b", survey_text(1, ["HELLO"]), "ERR syntax")
-    expect_closed("c", "x".repeat(2_000), "ERR too-large")
-    expect send("d", "REVISION") == "OK 0"
-  })
-}
-
-test "a district gets in exactly when it has under eight connections, however others ended" (
-  seed: u64,
-) {
-  with_server(() => {
-    var rng = random.new(seed), open = Map<Text, List<Text>>()
-    for step in 0..30 {
-      district = if rng.below(4) == 0 { "east" } else { "west" }
-      edit own = open.get_or_insert(district, [])
-      if rng.below(5) == 0 and own.pop() is some(connection) {
-        end_somehow(connection, edit rng)
-      } else if own.size < 8 {
-        sign_in("{step}", district)
-        own.push("{step}")
-      } else {
-        expect_closed("{step}", "AUTH secret-token-of-{district}\nREVISION", "ERR try-later")
-      }
-    }
-  })
-}
-
-fn end_somehow(connection: Str, edit rng: random.Rng) {
-  match rng.below(4) {
-    0 => expect_closed(connection, "HELLO", "ERR syntax")
-    1 => expect_closed(connection, "x".repeat(2_000), "ERR too-large")
-    2 => {
-      _ = write_bytes(connection, "SURVEY 1\nGROU", 100ms)
-      scenarios.close(connection)
-    }
-    else => scenarios.close(connection)
-  }
-
-  scenarios.wait(100ms)  // for the server to hear of it
 }
 
 test "a shutdown doesn't wait for an idle client" {
@@ -238,10 +173,6 @@ test "territory isn't surveyed ground, and a change to it isn't announced" {
       expect send("west", "CHANGES 0") == "CHANGE 1 1 open area=30 lead=west parents=-\nOK 1"
     }
   })
-}
-
-fn file_patches(district: Str, revision: Int, patches: [Str]) {
-  expect send(district, usual_survey(district, revision, patches)) == "OK {revision}"
 }
 
 test "an infestation is open until the other side is surveyed, and again if that's withdrawn" {
@@ -458,68 +389,6 @@ test "whatever fails, a merge is saved whole or not at all, and a confirmed one 
   })
 }
 
-// The reader doesn't read yet, so the server has to wait after the reply's first 64 KB. Meanwhile
-// west's second revision clears all its patches. Returns the whole reply.
-fn read_while_west_clears(reader: Str, request: Str) -> Text {
-  head = write_bytes(reader, "{request}\n", 0s)
-  expect not head.bytes().contains("OK")
-  scenarios.wait(1s)
-  file_patches("west", 2, [])
-  (head.bytes() + write_bytes(reader, "", 10s).bytes()).utf8_lossy()
-}
-
-test "a long reply shows one version of the map, though a survey is saved partway through it" {
-  with_server(() => {
-    for district in ["west", "east"] { sign_in(district, district) }
-    patches = List.filled_by(2_500, at => "PATCH {at.zero_pad(64)} 1 9,{at}")
-    expect send_survey("west", 1, ["GROUND 0,0 9,2499"] + patches) == "OK 1"
-
-    whole = read_while_west_clears("east", "PARTS 1")
-    expect whole.count("PART ") == 2_500
-    expect whole.ends_with("\nOK 1 open area=2500 lead=west parents=-\n")
-  })
-}
-
-test "a long list of gaps shows one version of the map too" {
-  with_server(() => {
-    for district in ["west", "east"] { sign_in(district, district) }
-    cells = List.filled_by(9_000, y => " 9,{y + 1}").join("")
-    lines: List<Text> = ["TERRITORY 10,0 10,9001", "GROUND 0,0 9,9001", "PATCH ditch 1{cells}"]
-    expect send_survey("west", 1, lines) == "OK 1"
-
-    gaps = List.filled_by(9_002, y => "GAP 10,{y} west\n").join("")
-    expect read_while_west_clears("east", "GAPS 1")
-      == "{gaps}OK 1 open area=1 lead=west parents=-\n"
-  })
-}
-
-test "a long list of duties shows one version of the map too" {
-  with_server(() => {
-    for district in ["west", "east"] { sign_in(district, district) }
-    patches = List.filled_by(3_000, at => "PATCH p{at} 1 9,{2 * at + 1}")
-    expect send_survey("east", 1, ["TERRITORY 10,0 10,6000"]) == "OK 1"
-    expect send_survey("west", 1, ["GROUND 0,0 9,6000"] + patches) == "OK 1"
-
-    duties =
-      List.filled_by(3_000, at => "DUTY yours=3 gaps=3 {at + 1} open area=1 lead=west parents=-\n")
-    expect read_while_west_clears("east", "DUTIES") == "{duties.join("")}OK\n"
-  })
-}
-
-test "a long list of changes shows one version of the map too, though it's read from the disk" {
-  (reader, request) = each(("east", "CHANGES 0"), ("west", "CHANGES 0 MINE"))
-  with_server(() => {
-    sign_in("west", "west")
-    sign_in("reader", reader)
-    patches = List.filled_by(3_000, at => "PATCH p{at} 1")
-    expect send_survey("west", 1, ["GROUND 0,0 9,9"] + patches) == "OK 1"
-
-    whole = read_while_west_clears("reader", request)
-    expect whole.count("CHANGE ") == 3_000 and whole.count(" contained ") == 3_000
-    expect whole.ends_with("\nOK 3000\n")
-  })
-}
-
 test "the server agrees with the model, though the power fails between surveys" (seed: u64) {
   with_server(() => {
     var surveys = 0, restarts = 0
@@ -537,10 +406,6 @@ test "the server agrees with the model, though the power fails between surveys" 
       reply
     })
   })
-}
-
-fn send_survey(connection: Str, revision: Int, lines: [Text]) -> Text {
-  send(connection, survey_text(revision, lines))
 }
 
 test "three districts follow their gaps and duties, as land is surveyed and changes hands" {
@@ -753,8 +618,6 @@ test "districts that follow README.md's rule after a restore have the map as it 
   })
 }
 
-fn saved_files() -> Map<Text, List<u8>> { scenarios.main_host().edit_disk(disk => copy disk.files) }
-
 fn restore(backup: Map<Text, List<u8>>) {
   for path, _ in saved_files() { scenarios.remove_file(path) }
   for path, contents in backup { scenarios.write_file(path, contents) }
@@ -796,114 +659,6 @@ test "renaming a patch that lists no cells reads as clearing, and so does handin
     expect send_survey("east", 1, ["GROUND 0,0 9,9", "PATCH ditch 30 9,2"]) == "OK 1"
     expect send("east", "SHOW 1") == "OK 1 ended parents=- children=-"
     expect send("east", "FIND east ditch") == "OK 4 open area=30 lead=east parents=-"
-  })
-}
-
-// Leaves a server that has just started, and that will rewrite its history's files in a minute.
-// West's `count` patches have merged into the identity `count + 1`, and split again.
-fn restart_with_history(count: Size) {
-  land: List<Text> = ["GROUND 0,0 9,{2 * count}", "TERRITORY 10,0 10,{2 * count}"]
-  apart = List.filled_by(count, at => "PATCH p{at} 1 9,{2 * at + 1}")
-  merged = "PATCH p0 1{List.filled_by(count, at => " 9,{2 * at + 1}").join("")}"
-  sign_in("early", "west")
-  expect send_survey("early", 1, land + apart) == "OK 1"
-  expect send_survey("early", 2, land + [merged]) == "OK 2"
-  scenarios.wait(70s)
-
-  sign_in("late", "west")
-  expect send_survey("late", 3, land + apart) == "OK 3"
-  scenarios.kill()
-  start([])
-}
-
-fn history_files() -> List<Text> {
-  saved_files().keys().filter(path => path.ends_with(".table"))
-}
-
-// Sends a request, and reads none of its reply yet.
-fn begin_request(connection: Str, request: Str) {
-  expect write_bytes(connection, "{request}\n", 0s).bytes() == []
-}
-
-fn read_reply(connection: Str) -> Text {
-  write_bytes(connection, "", 10s).bytes().utf8_lossy().trim_end()
-}
-
-test "a long list of changes is whole, though the store rewrites its files partway through it" {
-  with_server(() => {
-    restart_with_history(2_000)
-    scenarios.wait(30s)
-    sign_in("west", "west")
-    begin_request("west", "CHANGES 0")
-    scenarios.wait(50s)
-
-    reply = read_reply("west")
-    expect reply.lines().last() == "OK 6002"
-    expect reply.count("CHANGE ") == 4_001
-  })
-}
-
-// Asks each kind of query that has a long reply, and calls `meanwhile` while they wait to be read
-// and the store rewrites its files. Returns each reply, with the one that a fast reader got just
-// before.
-fn read_slowly(has_run_for: Duration, meanwhile: fn()) -> List<(Text, Text)> {
-  restart_with_history(2_000)
-  chain = List.filled_by(1_000, at => {
-    "PATCH {at.zero_pad(64)} 1 20,{3 * at} 20,{3 * at + 1} 20,{3 * at + 2}"
-  })
-
-  sign_in("east", "east")
-  expect send_survey("east", 1, ["GROUND 20,0 20,2999"] + chain) == "OK 1"
-  scenarios.wait(has_run_for)
-
-  sign_in("middle", "middle")
-  expect send_survey("middle", 1, []) == "OK 1"
-  requests = ["CHANGES 0", "CHANGES 0 MINE", "ANCESTRY 2002", "PARTS 4002", "GAPS 4002", "DUTIES"]
-  for request in requests { sign_in(request, "west") }
-  fast = requests.map(request => send(request, request))
-  expect fast.all(reply => reply.size > 70_000 and not reply.contains("ERR"))
-
-  files = history_files()
-  for request in requests { begin_request(request, request) }
-  meanwhile()
-  scenarios.wait(55s)
-  expect not history_files().any(path => files.has(path))
-  List.filled_by(fast.size, at => (read_reply(requests[at]), copy fast[at]))
-}
-
-type IdleEvent = nothing | repeated_survey | refused_survey | unsaved_survey
-
-test "every long reply is whole if no new revision is accepted while it's read" {
-  set_time_limit(120s)
-  (has_run_for, event) = (each(20s, 55s), each(IdleEvent.all))
-  with_server(() => {
-    replies = read_slowly(has_run_for, () => match event {
-      :nothing => {}
-      :repeated_survey => { expect send_survey("middle", 1, []) == "OK 1" }
-      :refused_survey => {
-        expect send_survey("middle", 2, ["GROUND 0,0 0,0"]) == "ERR overlap 0,0"
-      }
-      :unsaved_survey => {
-        set_disk_fault(:full)
-        expect send_survey("middle", 2, ["GROUND 30,0 30,0", "PATCH pond 5"]) == "ERR try-later"
-        set_disk_fault(:ok)
-      }
-    })
-
-    for (slow, fast) in replies { expect slow == fast }
-  })
-}
-
-// A change of territory alone has no change number, but it does show in GAPS.
-test "a long reply that outlasts its version of the map is cut short, and never goes on in another" {
-  lines: List<Text> =
-    each(["TERRITORY 21,0 21,2999"], ["GROUND 19,0 19,2999", "PATCH bank 5 19,2999"])
-  with_server(() => {
-    replies = read_slowly(30s, () => { expect send_survey("middle", 2, lines) == "OK 2" })
-    for (slow, fast) in replies {
-      expect slow == fast
-        or (slow.strip_suffix("ERR try-later") is some(head) and fast.starts_with(head))
-    }
   })
 }
 
