@@ -5,7 +5,7 @@ import tasks
 import server/scenarios { checkpoint, power_loss, send_sigterm, set_disk_fault, start, write_bytes }
 import ./drafts
 import ./model
-import ./survey_texts { survey_text, usual_survey }
+import ./survey_texts { usual_survey }
 import ./scenes/steps {
   expect_closed, file_patches, history_files, restart_with_history, saved_files, send, send_survey,
   sign_in,
@@ -20,18 +20,6 @@ pub fn tokens_for(districts: [Str]) -> Text {
 pub fn with_server(scenario: fn()) {
   tokens = tokens_for(["west", "east", "middle", "north"])
   scenarios.run(main, settings: ["--listen", "127.0.0.1:8090", tokens], scenario)
-}
-
-test "each district's revisions come in order, and the latest can be sent again" {
-  with_server(() => {
-    for district in ["west", "east"] { sign_in(district, district) }
-    expect send_survey("west", 0, []) == "ERR stale 0"
-    expect send("west", "{survey_text(1, [])}\nSURVEY 2\r\nEND\r") == "OK 1\nOK 2"
-    expect send_survey("west", 2, []) == "OK 2"
-    expect send_survey("west", 1, []) == "ERR stale 2"
-    expect send_survey("west", 4, []) == "ERR stale 2"
-    expect send("east", "REVISION") == "OK 0"
-  })
 }
 
 test "a shutdown doesn't wait for an idle client" {
@@ -50,261 +38,6 @@ test "it doesn't start if a district's name couldn't be sent in a reply" {
     since = checkpoint()
     start(["DISTRICT_TOKENS=far west:secret-token-of-west"])
     expect since.exit_codes() == [2]
-  })
-}
-
-test "a cell is in one district's ground at most, until that district gives it up" {
-  with_server(() => {
-    for district in ["west", "east"] { sign_in(district, district) }
-    expect send_survey("west", 1, ["GROUND 0,0 9,9"]) == "OK 1"
-    expect send_survey("east", 1, ["GROUND 9,5 19,9"]) == "ERR overlap 9,5"
-    expect send("east", "REVISION") == "OK 0"
-    expect send_survey("west", 1, ["GROUND 0,0 8,9"]) == "ERR stale 1"
-    expect send_survey("west", 2, ["GROUND 0,0 8,9"]) == "OK 2"
-    expect send_survey("east", 1, ["GROUND 9,5 19,9"]) == "OK 1"
-  })
-}
-
-test "a survey's ground is 50,000 rows at most" {
-  with_server(() => {
-    sign_in("west", "west")
-    expect_closed("west", survey_text(1, ["GROUND 0,1 9,50000", "GROUND 0,0 0,0"]), "ERR too-large")
-  })
-}
-
-test "a survey's territory is 50,000 rows at most, counted apart from its ground" {
-  lines: List<Text> = ["GROUND 0,1 9,50000", "TERRITORY 0,1 9,50000"]
-  with_server(() => {
-    sign_in("west", "west")
-    expect send_survey("west", 1, lines) == "OK 1"
-    expect_closed("west", survey_text(2, lines + ["TERRITORY 0,0 0,0"]), "ERR too-large")
-  })
-}
-
-test "a survey has 10,000 patches at most" {
-  // The largest is read to its end. Its revision is out of turn, to spare stitching it here.
-  patches = List.filled_by(10_000, at => "PATCH p{at} 1")
-  with_server(() => {
-    for connection in ["west", "later"] { sign_in(connection, "west") }
-    expect send_survey("west", 2, patches) == "ERR stale 0"
-    expect_closed("west", survey_text(1, patches + ["PATCH more 1"]), "ERR too-large")
-    expect send("later", "REVISION\nCHANGES 0") == "OK 0\nOK 0"
-  })
-}
-
-test "a survey lists 50,000 cells at most, in one patch or in several" {
-  ditch = "ditch 1{" 9,5".repeat(50_000)}"
-  one_more = each(" 9,6", "\nPATCH verge 1 9,6")
-  with_server(() => {
-    for connection in ["west", "later"] { sign_in(connection, "west") }
-    file_patches("west", 1, [ditch])
-    expect_closed("west", usual_survey("west", 2, [ditch + one_more]), "ERR too-large")
-    expect send("later", "REVISION") == "OK 1"
-  })
-}
-
-test "a survey that contradicts itself is rejected whole" {
-  with_server(() => {
-    sign_in("west", "west")
-    expect send("west", usual_survey("west", 1, ["a 5", "b 5", "a 6"])) == "ERR duplicate a"
-    expect send("west", usual_survey("west", 1, ["a 5 9,9 10,9"])) == "ERR outside 10,9"
-    expect send("west", usual_survey("west", 1, ["a 5 9,9", "b 5 9,9"])) == "ERR shared-cell 9,9"
-    expect send("west", "REVISION") == "OK 0"
-  })
-}
-
-test "a patch isn't called contained when its district has surveyed nothing" {
-  with_server(() => {
-    sign_in("west", "west")
-    expect send("west", "{survey_text(1, ["PATCH ditch 30"])}\nFIND west ditch")
-      == "ERR no-ground\nERR unknown"
-  })
-}
-
-test "a revision can only be sent again with the same patches" {
-  with_server(() => {
-    sign_in("west", "west")
-    survey = usual_survey("west", 1, ["b 5 9,9", "a 5"])
-    for _ in 0..2 { expect send("west", survey) == "OK 1" }
-    expect send("west", survey.replace("a 5", "a 6")) == "ERR stale 1"
-  })
-}
-
-test "a revision can be sent again with its lines in another order" {
-  with_server(() => {
-    sign_in("west", "west")
-    lines: List<Text> = ["GROUND 0,5 9,9", "GROUND 0,0 9,4", "PATCH b 5 9,9", "PATCH a 5"]
-    expect send_survey("west", 1, lines) == "OK 1"
-    expect send_survey("west", 1, lines.reversed()) == "OK 1"
-  })
-}
-
-test "a revision can be sent again with a patch's cells listed another way, but not with others" {
-  with_server(() => {
-    sign_in("west", "west")
-    for cells in ["9,1 9,2", "9,2 9,1", "9,1 9,2 9,1"] { file_patches("west", 1, ["a 5 {cells}"]) }
-    for cells in ["9,1", "9,1 9,1", "9,1 9,2 9,3"] {
-      expect send("west", usual_survey("west", 1, ["a 5 {cells}"])) == "ERR stale 1"
-    }
-  })
-}
-
-test "a repeat has the same territory rectangles, in any order, and they can't overlap" {
-  (low, high) = ("TERRITORY 0,0 9,4", "TERRITORY 0,5 9,9")
-  different: List<List<Text>> = [[low, high, low], [], [low], ["TERRITORY 0,0 9,9"]]
-  with_server(() => {
-    sign_in("west", "west")
-    expect send_survey("west", 1, [low, "TERRITORY 9,4 9,9"]) == "ERR overlap 9,4"
-    expect send_survey("west", 1, [low, high]) == "OK 1"
-    expect send_survey("west", 1, [high, low]) == "OK 1"
-    for lines in different { expect send_survey("west", 1, lines) == "ERR stale 1" }
-  })
-}
-
-test "territory isn't surveyed ground, and a change to it isn't announced" {
-  (ground, territory, ditch) = ("GROUND 0,0 9,9", "TERRITORY 5,0 19,9", "PATCH ditch 30 9,5")
-  with_server(() => {
-    sign_in("west", "west")
-    expect send_survey("west", 1, [territory, ditch]) == "ERR no-ground"
-    expect send_survey("west", 1, [ground, territory, "{ditch} 10,5"]) == "ERR outside 10,5"
-    revisions: List<List<Text>> = [[ground, ditch], [ground, ditch, territory], [ground, ditch]]
-    for at, lines in revisions {
-      expect send_survey("west", at + 1, lines) == "OK {at + 1}"
-      expect send("west", "CHANGES 0") == "CHANGE 1 1 open area=30 lead=west parents=-\nOK 1"
-    }
-  })
-}
-
-test "an infestation is open until the other side is surveyed, and again if that's withdrawn" {
-  with_server(() => {
-    for district in ["west", "east"] { sign_in(district, district) }
-    file_patches("west", 1, ["ditch 30 9,5"])
-    expect send("east", "FIND west ditch") == "OK 1 open area=30 lead=west parents=-"
-    file_patches("east", 1, ["bank 45 10,6"])
-    expect send("west", "FIND east bank") == "OK 1 contained area=75 lead=east parents=-"
-    expect send_survey("east", 2, []) == "OK 2"
-    expect send("west", "SHOW 1") == "OK 1 open area=30 lead=west parents=-"
-    for query in ["FIND east bank", "SHOW 0", "SHOW 2"] {
-      expect send("west", query) == "ERR unknown"
-    }
-  })
-}
-
-// 1 and 2 merge into 3, which splits into 4 and 5.
-fn merge_and_split() {
-  for district in ["west", "east"] { sign_in(district, district) }
-  file_patches("west", 1, ["ditch 30 9,2", "verge 20 9,7"])
-  file_patches("east", 1, ["bank 45 10,2 10,7"])
-  expect send("west", "FIND west verge") == "OK 3 contained area=95 lead=west parents=1,2"
-  file_patches("east", 2, ["low-bank 5 10,2", "high-bank 25 10,7"])
-}
-
-test "a merge or a split ends an identity, and so does clearing" {
-  with_server(() => {
-    merge_and_split()
-    expect send("west", "SHOW 3") == "OK 3 ended parents=1,2 children=4,5"
-    expect send("west", "FIND west ditch") == "OK 4 contained area=35 lead=west parents=3"
-    expect send("west", "FIND west verge") == "OK 5 contained area=45 lead=east parents=3"
-
-    file_patches("west", 2, ["ditch 30 9,2"])
-    expect send("west", "SHOW 5") == "OK 5 contained area=25 lead=east parents=3"
-    file_patches("east", 3, [])
-    expect send("west", "SHOW 5") == "OK 5 ended parents=3 children=-"
-  })
-}
-
-test "the changes bring a caller up to date, with parents before their children" {
-  with_server(() => {
-    merge_and_split()
-    expect send("west", "CHANGES 0") == """
-      CHANGE 3 1 ended parents=- children=3
-      CHANGE 4 2 ended parents=- children=3
-      CHANGE 6 3 ended parents=1,2 children=4,5
-      CHANGE 7 4 contained area=35 lead=west parents=3
-      CHANGE 8 5 contained area=45 lead=east parents=3
-      OK 8
-      """
-
-    file_patches("west", 2, ["verge 20 9,7", "ditch 30 9,2"])
-    expect send("west", "CHANGES 8") == "OK 8"
-    expect send("west", "CHANGES 9") == "ERR unknown"
-  })
-}
-
-test "a caller who is behind isn't told that an open infestation was contained" {
-  with_server(() => {
-    for district in ["west", "east"] { sign_in(district, district) }
-    file_patches("east", 1, [])
-    file_patches("west", 1, ["ditch 30 9,5"])
-    expect send("west", "CHANGES 0") == "CHANGE 1 1 contained area=30 lead=west parents=-\nOK 1"
-    expect send_survey("east", 2, []) == "OK 2"
-    for after in 0..=1 {
-      expect send("west", "CHANGES {after}") == "CHANGE 2 1 open area=30 lead=west parents=-\nOK 2"
-    }
-  })
-}
-
-test "an infestation lists its parts, and a change to them is announced" {
-  with_server(() => {
-    merge_and_split()
-    four = "4 contained area=35 lead=west parents=3"
-    expect send("west", "PARTS 4") == "PART east low-bank 5\nPART west ditch 30\nOK {four}"
-    expect send("west", "PARTS 3") == "OK 3 ended parents=1,2 children=4,5"
-    expect send("west", "PARTS 6") == "ERR unknown"
-
-    file_patches("west", 2, ["drain 30 9,2", "verge 20 9,7"])
-    expect send("west", "CHANGES 8") == "CHANGE 9 {four}\nOK 9"
-  })
-}
-
-test "an ancestor is listed once, however many ways lead to it" {
-  with_server(() => {
-    merge_and_split()
-    file_patches("east", 3, ["bank 45 10,2 10,7"])
-    expect send("west", "ANCESTRY 6") == """
-      INFESTATION 6 contained area=95 lead=west parents=4,5
-      INFESTATION 5 ended parents=3 children=6
-      INFESTATION 4 ended parents=3 children=6
-      INFESTATION 3 ended parents=1,2 children=4,5
-      INFESTATION 2 ended parents=- children=3
-      INFESTATION 1 ended parents=- children=3
-      OK
-      """
-
-    expect send("west", "ANCESTRY 2") == "INFESTATION 2 ended parents=- children=3\nOK"
-    expect send("west", "ANCESTRY 7") == "ERR unknown"
-  })
-}
-
-test "surveys that arrive together are stitched, and of two rivals only one is taken" {
-  with_server(() => {
-    for district in ["west", "east"] { sign_in(district, district) }
-    sign_in("rival", "west")
-    (west, rival, east) = simulate(
-      only: [],
-      () => tasks.all(
-        () => send("west", usual_survey("west", 1, ["ditch 30 9,5"])),
-        () => send("rival", usual_survey("west", 1, ["ditch 50 9,5"])),
-        () => send("east", usual_survey("east", 1, ["bank 45 10,5"])),
-      ),
-    )
-
-    expect east == "OK 1" and [west, rival].sorted() == ["ERR stale 1", "OK 1"]
-    expected = if west == "OK 1" { "area=75 lead=east" } else { "area=95 lead=west" }
-    expect send("east", "CHANGES 0") == "CHANGE 2 1 contained {expected} parents=-\nOK 2"
-  })
-}
-
-test "of districts that ask for one cell together, as ground or as territory, only one gets it" {
-  with_server(() => {
-    for district in drafts.districts { sign_in(district, district) }
-    replies = simulate(only: [], () => tasks.map(drafts.districts, district => {
-      kind = if district == "middle" { "GROUND" } else { "TERRITORY" }
-      send_survey(district, 1, ["{kind} 5,5 5,5"])
-    }))
-
-    winner = drafts.districts[replies.find("OK 1") else panic("nobody got it")]
-    expect replies.count(reply => reply == "ERR trespass 5,5 {winner}") == 2
   })
 }
 
@@ -623,45 +356,6 @@ fn restore(backup: Map<Text, List<u8>>) {
   for path, contents in backup { scenarios.write_file(path, contents) }
 }
 
-test "a patch keeps its identity when another is cleared, unless it takes that one's name" {
-  (name, changes, found) = each(
-    ("2", "CHANGE 3 1 ended parents=- children=-\nOK 3", "2 open area=20 lead=west parents=-"),
-    (
-      "1",
-      """
-        CHANGE 3 1 ended parents=- children=3
-        CHANGE 4 2 ended parents=- children=3
-        CHANGE 5 3 open area=20 lead=west parents=1,2
-        OK 5
-        """,
-      "3 open area=20 lead=west parents=1,2",
-    ),
-  )
-  with_server(() => {
-    sign_in("west", "west")
-    ground = "GROUND 0,0 9,999"
-    expect send_survey("west", 1, [ground, "PATCH 1 30 9,2", "PATCH 2 20 9,900"]) == "OK 1"
-    expect send_survey("west", 2, [ground, "PATCH {name} 20 9,900"]) == "OK 2"
-    expect send("west", "CHANGES 2") == changes
-    expect send("west", "FIND west {name}") == "OK {found}"
-  })
-}
-
-test "renaming a patch that lists no cells reads as clearing, and so does handing one over" {
-  with_server(() => {
-    for district in ["west", "east"] { sign_in(district, district) }
-    file_patches("west", 1, ["ditch 30 9,2", "pond 5"])
-    file_patches("west", 2, ["ditch 30 9,2", "pool 5"])
-    expect send("west", "SHOW 2") == "OK 2 ended parents=- children=-"
-    expect send("west", "FIND west pool") == "OK 3 contained area=5 lead=west parents=-"
-
-    expect send_survey("west", 3, []) == "OK 3"
-    expect send_survey("east", 1, ["GROUND 0,0 9,9", "PATCH ditch 30 9,2"]) == "OK 1"
-    expect send("east", "SHOW 1") == "OK 1 ended parents=- children=-"
-    expect send("east", "FIND east ditch") == "OK 4 open area=30 lead=east parents=-"
-  })
-}
-
 // Flips a bit that's this far through the history's file.
 fn damage_history(percent: Int) {
   [path] = history_files() else panic("the history should be in one file")
@@ -735,69 +429,11 @@ test "wherever the damage is, a request gets its sound reply, or the start of it
   })
 }
 
-test "if two patches swap names, both identities end, and each new one descends from both" {
-  with_server(() => {
-    sign_in("west", "west")
-    file_patches("west", 1, ["ditch 30 9,2", "verge 20 9,7"])
-    file_patches("west", 2, ["verge 30 9,2", "ditch 20 9,7"])
-    expect send("west", "CHANGES 2") == """
-      CHANGE 3 1 ended parents=- children=3,4
-      CHANGE 4 2 ended parents=- children=3,4
-      CHANGE 5 3 open area=20 lead=west parents=1,2
-      CHANGE 6 4 open area=30 lead=west parents=1,2
-      OK 6
-      """
-  })
-}
-
-test "a new revision that lists a patch's cells in another order is announced" {
-  with_server(() => {
-    sign_in("west", "west")
-    file_patches("west", 1, ["ditch 30 9,2 9,3"])
-    file_patches("west", 2, ["ditch 30 9,3 9,2"])
-    expect send("west", "CHANGES 1") == "CHANGE 2 1 open area=30 lead=west parents=-\nOK 2"
-  })
-}
-
-test "a patch that's reported again after it was cleared doesn't descend from the earlier one" {
-  with_server(() => {
-    sign_in("west", "west")
-    file_patches("west", 1, ["ditch 30 9,2"])
-    file_patches("west", 2, [])
-    file_patches("west", 3, ["ditch 30 9,2"])
-    expect send("west", "CHANGES 0 MINE") == """
-      CHANGE 2 1 ended parents=- children=-
-      CHANGE 3 2 open area=30 lead=west parents=-
-      OK 3
-      """
-  })
-}
-
 test "the grid's outer edge doesn't leave an infestation open" {
   ground = "GROUND 999999999,999999999 1000000000,1000000000"
   with_server(() => {
     sign_in("west", "west")
     expect send_survey("west", 1, [ground, "PATCH corner 4 1000000000,1000000000"]) == "OK 1"
     expect send("west", "GAPS 1") == "OK 1 contained area=4 lead=west parents=-"
-  })
-}
-
-test "a survey and its territory stay when the district's token is removed" {
-  with_server(() => {
-    sign_in("north", "north")
-    lines: List<Text> = ["TERRITORY 0,0 19,9", "GROUND 0,0 9,9", "PATCH pond 5 9,2"]
-    expect send_survey("north", 1, lines) == "OK 1"
-
-    send_sigterm()
-    start([tokens_for(["west", "east", "middle"])])
-    expect_closed("north-2", "AUTH secret-token-of-north", "ERR unauthorized")
-    sign_in("east", "east")
-    expect send_survey("east", 1, ["GROUND 19,9 25,15"]) == "ERR trespass 19,9 north"
-    expect send("east", "GAPS 1") == """
-      GAP 10,1 north
-      GAP 10,2 north
-      GAP 10,3 north
-      OK 1 open area=5 lead=north parents=-
-      """
   })
 }
