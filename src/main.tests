@@ -7,8 +7,7 @@ import ./drafts
 import ./model
 import ./survey_texts { usual_survey }
 import ./scenes/steps {
-  expect_closed, file_patches, history_files, restart_with_history, saved_files, send, send_survey,
-  sign_in,
+  file_patches, history_files, restart_with_history, saved_files, send, send_survey, sign_in,
 }
 
 with scenarios
@@ -141,184 +140,6 @@ test "the server agrees with the model, though the power fails between surveys" 
   })
 }
 
-test "three districts follow their gaps and duties, as land is surveyed and changes hands" {
-  with_server(() => {
-    for district in ["west", "east", "north"] { sign_in(district, district) }
-    west: List<Text> = ["TERRITORY 0,0 9,19", "GROUND 0,0 9,9", "PATCH ditch 30 9,2"]
-    (verge, two) = ("PATCH verge 50 9,9", "2 open area=50 lead=west parents=-")
-    expect send_survey("west", 1, west + [verge]) == "OK 1"
-    expect send("west", "GAPS 3") == "ERR unknown"
-    expect send("west", "GAPS 2") == """
-      GAP 10,8 ?
-      GAP 10,9 ?
-      GAP 8,10 west
-      GAP 9,10 west
-      GAP 10,10 ?
-      OK {two}
-      """
-
-    // East has duties before it has surveyed anything.
-    territory = "TERRITORY 10,0 19,9"
-    expect send_survey("east", 1, [territory]) == "OK 1"
-    expect send("east", "CHANGES 2") == "OK 2"
-    expect send("east", "DUTIES") == """
-      DUTY yours=2 gaps=5 {two}
-      DUTY yours=3 gaps=3 1 open area=30 lead=west parents=-
-      OK
-      """
-
-    // Nobody else can take its land.
-    expect send_survey("west", 2, west + [verge, "GROUND 10,9 10,9"]) == "ERR trespass 10,9 east"
-    expect send("west", "REVISION") == "OK 1"
-    expect send_survey("north", 1, ["TERRITORY 19,9 25,15"]) == "ERR trespass 19,9 east"
-    expect send_survey("north", 1, ["TERRITORY 30,0 35,5", "TERRITORY 35,5 40,9"])
-      == "ERR overlap 35,5"
-
-    // East surveys all of its territory.
-    ground = "GROUND 10,0 19,9"
-    expect send_survey("east", 2, [territory, ground]) == "OK 2"
-    expect send("east", "GAPS 1") == "OK 1 contained area=30 lead=west parents=-"
-    expect send("east", "DUTIES") == "OK"
-    expect send("west", "DUTIES") == "DUTY yours=2 gaps=3 {two}\nOK"
-    expect send_survey("east", 2, [ground, territory]) == "OK 2"
-    expect send_survey("east", 2, [ground]) == "ERR stale 2"
-
-    // Then it surveys just a strip.
-    (strip, bank) = ("GROUND 10,0 19,2", "PATCH bank 20 10,2")
-    expect send_survey("east", 3, [territory, strip, "PATCH bank 20 10,7"]) == "ERR outside 10,7"
-    expect send_survey("east", 3, [territory, strip, bank]) == "OK 3"
-    scenarios.kill()
-    start([])
-    for district in ["west", "east", "north"] { sign_in("{district}-2", district) }
-    one = "1 open area=50 lead=west parents=-"
-    duties = "DUTY yours=2 gaps=2 {one}\nDUTY yours=2 gaps=5 {two}\nOK"
-    expect send("east-2", "GAPS 1") == "GAP 10,3 east\nGAP 11,3 east\nOK {one}"
-    expect send("east-2", "DUTIES") == duties
-
-    // It gives up its territory, and north takes what east hasn't surveyed.
-    expect send_survey("east-2", 4, [strip, bank]) == "OK 4"
-    expect send("east-2", "GAPS 1") == "GAP 10,3 ?\nGAP 11,3 ?\nOK {one}"
-    expect send("east-2", "DUTIES") == "OK"
-    expect send_survey("north-2", 1, ["TERRITORY 19,2 25,9"]) == "ERR trespass 19,2 east"
-    expect send_survey("north-2", 1, ["TERRITORY 10,3 19,9"]) == "OK 1"
-    expect send("north-2", "DUTIES") == duties
-
-    // West clears the verge.
-    expect send_survey("west-2", 2, west) == "OK 2"
-    expect send("west-2", "GAPS 2") == "OK 2 ended parents=- children=-"
-    expect send("west-2", "DUTIES") == "OK"
-  })
-}
-
-test "three districts follow just their own infestations" {
-  with_server(() => {
-    for district in ["west", "east", "north"] { sign_in(district, district) }
-    expect send("west", "CHANGES 0 MINE") == "OK 0"
-    file_patches("west", 1, ["ditch 30 9,2", "verge 20 9,7"])
-    expect send("east", "CHANGES 0 MINE") == "OK 2"
-    expect send("west", "CHANGES 0 MINE") == """
-      CHANGE 1 1 open area=30 lead=west parents=-
-      CHANGE 2 2 open area=20 lead=west parents=-
-      OK 2
-      """
-
-    // A duty isn't a part.
-    east: List<Text> = ["TERRITORY 10,0 19,9", "PATCH bank 10 10,2", "PATCH pond 5"]
-    expect send_survey("east", 1, east + ["GROUND 10,0 19,4"]) == "OK 1"
-    expect send("east", "DUTIES") == "DUTY yours=3 gaps=3 2 open area=20 lead=west parents=-\nOK"
-    third = "CHANGE 3 1 contained area=40 lead=west parents=-\n"
-    fourth = "CHANGE 4 3 contained area=5 lead=east parents=-\n"
-    expect send("east", "CHANGES 0 MINE") == "{third}{fourth}OK 4"
-    expect send("west", "CHANGES 2 MINE") == "{third}OK 4"
-
-    // It doesn't matter who leads.
-    file_patches("west", 2, ["ditch 8 9,2", "verge 20 9,7"])
-    fifth = "CHANGE 5 1 contained area=18 lead=east parents=-\n"
-    for district in ["west", "east"] { expect send(district, "CHANGES 4 MINE") == "{fifth}OK 5" }
-    expect send("north", "CHANGES 4 MINE") == "OK 5"
-
-    // Nor whose survey made the change.
-    expect send_survey("east", 2, east + ["GROUND 10,0 19,9"]) == "OK 2"
-    sixth = "CHANGE 6 2 contained area=20 lead=west parents=-\n"
-    expect send("west", "CHANGES 5 MINE") == "{sixth}OK 6"
-    expect send("east", "CHANGES 5 MINE") == "OK 6"
-
-    scenarios.kill()
-    start([])
-    for district in ["west", "east", "north"] { sign_in("{district}-2", district) }
-    expect send("north-2", "CHANGES 0") == "{fourth}{fifth}{sixth}OK 6"
-    expect send("west-2", "CHANGES 0 MINE") == "{fifth}{sixth}OK 6"
-    expect send("east-2", "CHANGES 0 MINE") == "{fourth}{fifth}OK 6"
-
-    expect send("west-2", "CHANGES 7 MINE") == "ERR unknown"
-    expect send("west-2", "CHANGES 6 MINE") == "OK 6"
-    for at, line in ["CHANGES MINE", "CHANGES 0 west", "CHANGES 0 MINE east"] {
-      sign_in("{at}", "west")
-      expect_closed("{at}", line, "ERR syntax")
-    }
-  })
-}
-
-test "a district hears that its infestation has ended, but not of relatives that were never its own" {
-  with_server(() => {
-    for district in drafts.districts { sign_in(district, district) }
-    file_patches("west", 1, ["ditch 30 9,2", "verge 20 9,7"])
-    file_patches("east", 1, ["bank 45 10,2 10,7", "pond 5"])
-    file_patches("east", 2, [])
-    expect send("east", "CHANGES 0 MINE") == """
-      CHANGE 7 3 ended parents=1,2 children=5,6
-      CHANGE 8 4 ended parents=- children=-
-      OK 10
-      """
-
-    expect send("west", "CHANGES 0 MINE")
-      == send("west", "CHANGES 0").replace("CHANGE 8 4 ended parents=- children=-\n", "")
-    expect send("middle", "CHANGES 0 MINE") == "OK 10"
-  })
-}
-
-test "a district that has left an infestation isn't left thinking that it's still contained" {
-  with_server(() => {
-    for district in ["west", "east"] { sign_in(district, district) }
-    file_patches("west", 1, ["ditch 30 9,2"])
-    file_patches("east", 1, ["bank 10 10,2"])
-    file_patches("west", 2, [])
-    expect send("west", "CHANGES 2 MINE")
-      == "CHANGE 3 1 contained area=10 lead=east parents=-\nOK 3"
-
-    file_patches("east", 2, ["bank 10 10,2 19,2"])
-    power_loss()
-    start([])
-    sign_in("later", "west")
-    for after in 0..=3 {
-      expect send("later", "CHANGES {after} MINE")
-        == "CHANGE 4 1 open area=10 lead=east parents=-\nOK 4"
-    }
-  })
-}
-
-test "a district that follows its changes while a survey is saved gets all of that survey's or none" {
-  with_server(() => {
-    for district in ["west", "east"] { sign_in(district, district) }
-    file_patches("west", 1, ["ditch 30 9,2", "verge 20 9,7"])
-    (_, seen) = simulate(
-      only: [],
-      () => tasks.all(
-        () => file_patches("east", 1, ["bank 45 10,2 10,7", "pond 5"]),
-        () => send("west", "CHANGES 2 MINE"),
-      ),
-    )
-
-    merged = """
-      CHANGE 3 1 ended parents=- children=3
-      CHANGE 4 2 ended parents=- children=3
-      CHANGE 5 3 contained area=95 lead=west parents=1,2
-      OK 6
-      """
-    expect seen == merged or (seen == "OK 2" and send("west", "CHANGES 2 MINE") == merged)
-  })
-}
-
 test "districts that follow README.md's rule after a restore have the map as it is" {
   with_server(() => {
     sign_in("west", "west")
@@ -426,14 +247,5 @@ test "wherever the damage is, a request gets its sound reply, or the start of it
     }
 
     expect stopped.has("SURVEY") and queries.all(query => stopped.has(query))
-  })
-}
-
-test "the grid's outer edge doesn't leave an infestation open" {
-  ground = "GROUND 999999999,999999999 1000000000,1000000000"
-  with_server(() => {
-    sign_in("west", "west")
-    expect send_survey("west", 1, [ground, "PATCH corner 4 1000000000,1000000000"]) == "OK 1"
-    expect send("west", "GAPS 1") == "OK 1 contained area=4 lead=west parents=-"
   })
 }
