@@ -1,6 +1,6 @@
 // What each refusal of a survey means, for claims. None of this runs.
 import ./grid { Cell, covers, Plot }
-import ./ground { plots_holding }
+import ./land { plots_holding }
 import ./rejection { Rejection }
 import ./saved_map
 import ./state { District, Districts, State }

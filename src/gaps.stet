@@ -1,6 +1,6 @@
 // Where an infestation is open, and whose job it is to survey there.
 import ./grid { Cell, covers, Plot }
-import ./ground { Ground }
+import ./land { Land }
 import ./lineage { Id }
 import ./outline { CellList, Outline, Tally }
 import ./saved_map { answers_for, is_gap, is_surveyed, is_touched }
@@ -124,7 +124,7 @@ fn cells_of(parts: Parts, id: Id) -> List<Cell> {
 }
 
 // The result is only right about the cells in the window.
-fn ground_in(districts: Districts, window: Plot) -> Ground {
+fn ground_in(districts: Districts, window: Plot) -> Land {
   claim every cell: Cell {
     if window.holds(cell) { result.holds(cell) == is_surveyed(cell, districts) }
   }
@@ -145,6 +145,6 @@ fn ground_in(districts: Districts, window: Plot) -> Ground {
   saved_land(plots)
 }
 
-fn saved_land(plots: [Plot]) -> Ground {
-  Ground.of(plots) catch _ { panic("plots that overlap are never saved") }
+fn saved_land(plots: [Plot]) -> Land {
+  Land.of(plots) catch _ { panic("plots that overlap are never saved") }
 }

@@ -1,7 +1,7 @@
 // An infestation's listed cells, sorted so that its gaps can be found one at a time, in order. They
 // are never all held at once, since a million cells can have eight million.
 import ./grid { Cell, row_stride }
-import ./ground { Ground }
+import ./land { Land }
 
 pub type Outline { positions: List<Int> }
   claim @positions.is_sorted()
@@ -16,7 +16,7 @@ spec fn Outline.reaches(self, position: Int) -> Bool {
 
 pub spec fn Outline.touches(self, cell: Cell) -> Bool { @reaches(cell.position()) }
 
-pub spec fn Outline.has_gap(self, cell: Cell, surveyed: Ground) -> Bool {
+pub spec fn Outline.has_gap(self, cell: Cell, surveyed: Land) -> Bool {
   @touches(cell) and not surveyed.holds(cell)
 }
 
@@ -31,7 +31,7 @@ pub fn Outline.of(cells: [Cell]) -> Outline {
 }
 
 // Returns the first gap that comes after a cell, by rising y and then rising x.
-pub fn Outline.next_gap(self, surveyed: Ground, after: Cell?) -> Cell? {
+pub fn Outline.next_gap(self, surveyed: Land, after: Cell?) -> Cell? {
   claim if result is some(gap) { @has_gap(gap, surveyed) and gap.comes_after(after) }
   claim every cell: Cell {
     if @has_gap(cell, surveyed) and cell.comes_after(after) {
@@ -64,11 +64,11 @@ pub spec fn CellList.is_rising(self) -> Bool {
   }
 }
 
-pub spec fn Outline.lists_gaps(self, list: CellList, surveyed: Ground) -> Bool {
+pub spec fn Outline.lists_gaps(self, list: CellList, surveyed: Land) -> Bool {
   list.is_rising() and every cell: Cell { list.cells.has(cell) == @has_gap(cell, surveyed) }
 }
 
-pub fn Outline.count_gaps(self, surveyed: Ground, territory: Ground) -> Tally {
+pub fn Outline.count_gaps(self, surveyed: Land, territory: Land) -> Tally {
   claim (result.yours > 0) == any cell: Cell { @has_gap(cell, surveyed) and territory.holds(cell) }
   claim every list: CellList {
     if @lists_gaps(list, surveyed) {

@@ -6,7 +6,7 @@ type Offset = Int where 0 <= it <= 6
 
 fn all_gaps(listed: [Cell], surveyed: Set<Cell>) -> List<Cell> {
   outline = Outline.of(listed)
-  ground = Ground.of(surveyed.map(cell => Plot { low: cell, high: cell }))
+  ground = Land.of(surveyed.map(cell => Plot { low: cell, high: cell }))
   var gaps = List<Cell>()
   while outline.next_gap(ground, gaps.last()) is some(gap) { gaps.push(gap) }
   gaps

@@ -1,5 +1,5 @@
 // Stitches the region again with one district's patches replaced, and saves what's different.
-import ./ground { Ground }
+import ./land { Land }
 import ./lineage { Id, Origins }
 import ./rejection { Rejection }
 import ./saved_map { belongs, has_distinct_keys, has_patch, is_ground_of, is_stitched, lists }
@@ -11,7 +11,7 @@ import ./grid { Cell }
 // Every patch in the region, and for each, the infestations that it continues.
 data Region { patches: List<Patch> = [], origins: List<List<Id>> = [] }
 
-pub fn restitch(edit state: State, district: Name, revised: [Patch], surveyed: Ground) {
+pub fn restitch(edit state: State, district: Name, revised: [Patch], surveyed: Land) {
   proved require has_distinct_keys(revised)
     and every patch in revised { patch.district == district }
   proved require is_ground_of(surveyed, state.districts)

@@ -1,7 +1,7 @@
 // Takes a district's new survey into the map.
 import ./faults { is_fair, is_own_fault, is_region_fault }
 import ./grid { Cell, covers, Plot }
-import ./ground { Ground }
+import ./land { Land }
 import ./rejection { Rejection }
 import ./restitching
 import ./saved_map {
@@ -82,12 +82,7 @@ pub fn submit(edit state: State, survey: Survey) {
   if survey.revision != latest + 1 { fail Rejection.stale(latest) }
 
   own_ground = check_patches(patches, survey.plots)
-  territory.check_trespass(
-    state.districts,
-    survey.district,
-    own_ground,
-    ground_of(survey.territory),
-  )
+  territory.check_trespass(state.districts, survey.district, own_ground, land_of(survey.territory))
   state.districts.put(survey.district, district_of(survey))
   surveyed = region_ground(state.districts)
   restitching.restitch(edit state, survey.district, patches, surveyed)
@@ -100,7 +95,7 @@ pub fn submit(edit state: State, survey: Survey) {
 }
 
 // The patches are sorted by name. Returns the ground of the plots.
-fn check_patches(patches: [Patch], plots: [Plot]) -> Ground {
+fn check_patches(patches: [Patch], plots: [Plot]) -> Land {
   proved require every j in 0..patches.size {
     every i in 0..j { patches[i].name <= patches[j].name }
   }
@@ -121,7 +116,7 @@ fn check_patches(patches: [Patch], plots: [Plot]) -> Ground {
 
   if plots.is_empty() and not patches.is_empty() { fail Rejection.no_ground }
 
-  own_ground = ground_of(plots)
+  own_ground = land_of(plots)
   for at, patch in patches {
     if at > 0 and patches[at - 1].name == patch.name { fail Rejection.duplicate(patch.name) }
     for cell in patch.cells {
@@ -141,7 +136,7 @@ fn district_of(survey: Survey) -> District {
   }
 }
 
-fn region_ground(saved: Districts) -> Ground {
+fn region_ground(saved: Districts) -> Land {
   claim if succeeds { is_ground_of(result, saved) }
   claim if succeeds { saved_map.has_sole_surveyors(saved) }
   claim if fails reason { is_region_fault(reason, saved) }
@@ -153,7 +148,7 @@ fn region_ground(saved: Districts) -> Ground {
   prove districts == saved.entries().map(row => row.1)  // This is how the claims list them.
   if not total_load(districts).fits(region_quota) { fail Rejection.region_full }
 
-  surveyed = ground_of(districts.flat_map(district => district.plots))
+  surveyed = land_of(districts.flat_map(district => district.plots))
   proof saved_map.plots_apart_have_sole_surveyors(saved)
   surveyed
 }
@@ -170,8 +165,8 @@ fn total_load(districts: [District]) -> Load {
   load
 }
 
-fn ground_of(plots: [Plot]) -> Ground {
-  Ground.of(plots) catch e { fail Rejection.overlap(e.cell) }
+fn land_of(plots: [Plot]) -> Land {
+  Land.of(plots) catch e { fail Rejection.overlap(e.cell) }
 }
 
 fn is_saved(state: State, survey: Survey, patches: [Patch]) -> Bool {

@@ -3,7 +3,7 @@ part proofs/saved_map
 
 import ./chains { Chain, connected, joins }
 import ./grid { Cell, covers }
-import ./ground { Ground, plots_holding }
+import ./land { Land, plots_holding }
 import ./lineage { Id }
 import ./state { Departures, District, Districts, Lives, Part, Parts, State }
 import ./stitching { describes, labeled, leads, Stitched, Summary }
@@ -200,7 +200,7 @@ pub spec fn is_surveyed(cell: Cell, districts: Districts) -> Bool {
   }
 }
 
-pub spec fn is_ground_of(surveyed: Ground, districts: Districts) -> Bool {
+pub spec fn is_ground_of(surveyed: Land, districts: Districts) -> Bool {
   every cell: Cell { surveyed.holds(cell) == is_surveyed(cell, districts) }
 }
 

@@ -1,7 +1,7 @@
 // Stitches all the districts' patches into whole infestations, and sums each one up.
 import ./chains { connected }
 import ./grid { Cell }
-import ./ground { Ground }
+import ./land { Land }
 import ./surveys { Name, Patch }
 import ./touching { is_shared, SharedCell }
 
@@ -13,7 +13,7 @@ pub data Summary { status: Status, area: Int, lead: Name }
 // `labels` has, for each patch, the index of its infestation in `summaries`.
 pub data Stitched { labels: List<Int>, summaries: List<Summary> }
 
-pub fn stitch(patches: [Patch], surveyed: Ground) -> Stitched fails SharedCell {
+pub fn stitch(patches: [Patch], surveyed: Land) -> Stitched fails SharedCell {
   claim if fails SharedCell { cell } { is_shared(patches, cell) }
   claim if succeeds {
     every cell: Cell { not is_shared(patches, cell) }
@@ -67,13 +67,13 @@ pub spec fn labeled(patches: [Patch], labels: [Int], label: Int) -> [Patch] {
   if labels.get(patches.size - 1) == label { others + [last] } else { others }
 }
 
-pub spec fn describes(summary: Summary, parts: [Patch], surveyed: Ground) -> Bool {
+pub spec fn describes(summary: Summary, parts: [Patch], surveyed: Land) -> Bool {
   summary.area == parts.sum(part => part.area)
     and (summary.status == :open) == (any part in parts { is_exposed(part, surveyed) })
     and leads(summary.lead, parts)
 }
 
-pub spec fn is_exposed(patch: Patch, surveyed: Ground) -> Bool {
+pub spec fn is_exposed(patch: Patch, surveyed: Land) -> Bool {
   any here in patch.cells {
     any there: Cell { here.is_beside(there) and not surveyed.holds(there) }
   }
@@ -102,7 +102,7 @@ fn gather(patches: [Patch], labels: [Int], count: Size) -> List<List<Patch>> {
   groups
 }
 
-fn summarize(parts: [Patch], surveyed: Ground) -> Summary {
+fn summarize(parts: [Patch], surveyed: Land) -> Summary {
   claim describes(result, parts, surveyed)
 
   Summary {
@@ -112,7 +112,7 @@ fn summarize(parts: [Patch], surveyed: Ground) -> Summary {
   }
 }
 
-fn is_enclosed(patch: Patch, surveyed: Ground) -> Bool {
+fn is_enclosed(patch: Patch, surveyed: Land) -> Bool {
   claim result == not is_exposed(patch, surveyed)
 
   patch.cells.all(cell => cell.surroundings().all(near => surveyed.has(near)))

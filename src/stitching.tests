@@ -6,9 +6,9 @@ fn patch(district: Name, area: Area, xs: [Coordinate]) -> Patch {
 }
 
 // The cells from 0,-1 to 9,1, apart from `gap`.
-fn ground_without(gap: Cell?) -> Ground {
+fn ground_without(gap: Cell?) -> Land {
   cells = List.filled_by(30, at => Cell { x: at % 10, y: at / 10 - 1 })
-  Ground.of(cells.filter(cell => cell != gap).map(cell => Plot { low: cell, high: cell }))
+  Land.of(cells.filter(cell => cell != gap).map(cell => Plot { low: cell, high: cell }))
 }
 
 test "the lead has the most area in all, and not the largest patch" {

@@ -1,14 +1,14 @@
 // Keeps each district off the others' land, and finds whose territory a cell is in.
 import ./faults { trespasses }
 import ./grid { Cell, Plot }
-import ./ground { Ground, Strip, strips_of }
+import ./land { Land, Strip, strips_of }
 import ./rejection { Rejection }
 import ./saved_map { answers_for }
 import ./state { Districts }
 import ./surveys { Name }
 
 // Ground on another district's ground is left to be refused as an overlap.
-pub fn check_trespass(districts: Districts, sender: Name, surveyed: Ground, territory: Ground) {
+pub fn check_trespass(districts: Districts, sender: Name, surveyed: Land, territory: Land) {
   claim if fails reason {
     reason is :trespass(cell, owner)
       and owner != sender

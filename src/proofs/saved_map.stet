@@ -112,7 +112,7 @@ proof fn order_is_ignored(
   summary: Summary,
   a: [Patch],
   b: [Patch],
-  surveyed: Ground,
+  surveyed: Land,
   districts: Districts,
 ) {
   require is_permutation(a, b)
@@ -146,7 +146,7 @@ pub proof fn summaries_carry_over(
   patches: [Patch],
   stitched: Stitched,
   ids: [Id],
-  surveyed: Ground,
+  surveyed: Land,
 ) {
   require lists(patches, state.parts) and follows_labels(state.parts, patches, stitched.labels, ids)
   require are_live(state.live, ids, stitched.summaries) and is_ground_of(surveyed, state.districts)

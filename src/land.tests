@@ -14,7 +14,7 @@ test "plots are refused exactly when they overlap, and otherwise hold just their
   small: List<SmallPlot>,
 ) {
   plots = small.map(it => plot(it.x, it.y, it.x + it.width, it.y + it.height))
-  ground = Ground.of(plots) catch e {
+  land = Land.of(plots) catch e {
     expect times_covered(plots, e.cell) > 1
     return
   }
@@ -22,15 +22,15 @@ test "plots are refused exactly when they overlap, and otherwise hold just their
   for x in -4..=6 {
     for y in -4..=6 {
       cell = Cell { x, y }
-      expect times_covered(plots, cell) == if ground.has(cell) { 1 } else { 0 }
+      expect times_covered(plots, cell) == if land.has(cell) { 1 } else { 0 }
     }
   }
 }
 
 test "a row doesn't run on into the next at the edge of the grid" {
   edge = 1_000_000_000
-  ground = Ground.of([plot(-edge, edge - 1, edge, edge - 1), plot(-edge, -edge, -edge, -edge)])
-  expect ground.has(Cell { x: edge, y: edge - 1 }) and ground.has(Cell { x: -edge, y: -edge })
-  expect not ground.has(Cell { x: -edge, y: edge })
-  expect not ground.has(Cell { x: edge, y: edge - 2 })
+  land = Land.of([plot(-edge, edge - 1, edge, edge - 1), plot(-edge, -edge, -edge, -edge)])
+  expect land.has(Cell { x: edge, y: edge - 1 }) and land.has(Cell { x: -edge, y: -edge })
+  expect not land.has(Cell { x: -edge, y: edge })
+  expect not land.has(Cell { x: edge, y: edge - 2 })
 }

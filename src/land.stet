@@ -1,5 +1,5 @@
-// Some land, such as the surveyed ground or a territory, indexed so that a cell can be looked up
-// quickly.
+// Land is any set of cells, whether it's ground, which has been surveyed, or territory. It's
+// indexed here so that a cell can be looked up quickly.
 import ./grid { Cell, Coordinate, Plot }
 
 // One row of a plot.
@@ -12,12 +12,12 @@ pub spec fn Strip.holds(self, cell: Cell) -> Bool {
   cell.y == @first.y and @first.x <= cell.x <= @last_x
 }
 
-pub type Ground { strips: List<Strip> }
+pub type Land { strips: List<Strip> }
   claim every j in 0..@strips.size {
     every i in 0..j { @strips[i].end() < @strips[j].start() }
   }
 
-pub spec fn Ground.holds(self, cell: Cell) -> Bool {
+pub spec fn Land.holds(self, cell: Cell) -> Bool {
   any strip in @strips { strip.holds(cell) }
 }
 
@@ -28,7 +28,7 @@ pub spec fn plots_holding(plots: [Plot], cell: Cell) -> Int {
   plots.count(plot => plot.holds(cell))
 }
 
-pub fn Ground.of(plots: [Plot]) -> Ground fails Overlap {
+pub fn Land.of(plots: [Plot]) -> Land fails Overlap {
   claim if fails Overlap { cell } { plots_holding(plots, cell) > 1 }
   claim if succeeds {
     every cell: Cell { plots_holding(plots, cell) <= 1 }
@@ -46,7 +46,7 @@ pub fn Ground.of(plots: [Plot]) -> Ground fails Overlap {
     if strips[at].start() <= strips[at - 1].end() { fail Overlap { cell: strips[at].first } }
   }
 
-  Ground { strips }
+  Land { strips }
 }
 
 spec fn strips_holding(strips: [Strip], cell: Cell) -> Int {
@@ -75,7 +75,7 @@ pub fn strips_of(plots: [Plot]) -> List<Strip> {
   strips
 }
 
-pub fn Ground.has(self, cell: Cell) -> Bool {
+pub fn Land.has(self, cell: Cell) -> Bool {
   claim result == @holds(cell)
 
   position = cell.position()
@@ -84,7 +84,7 @@ pub fn Ground.has(self, cell: Cell) -> Bool {
 }
 
 // Returns a cell that's both here and in one of the plots.
-pub fn Ground.shared_with(self, plots: [Plot]) -> Cell? {
+pub fn Land.shared_with(self, plots: [Plot]) -> Cell? {
   claim if result is some(cell) {
     @holds(cell) and any plot in plots { plot.holds(cell) }
   }
@@ -103,7 +103,7 @@ pub fn Ground.shared_with(self, plots: [Plot]) -> Cell? {
   none
 }
 
-fn Ground.first_in(self, other: Strip) -> Cell? {
+fn Land.first_in(self, other: Strip) -> Cell? {
   claim if result is some(cell) { @holds(cell) and other.holds(cell) }
   claim if result is none {
     every cell: Cell { not @holds(cell) or not other.holds(cell) }
