@@ -6,7 +6,7 @@ import ./surveys { Name, Patch }
 pub data Draft {
   district: Name,
   revision: Int,
-  plots: List<Plot> = [],
+  ground: List<Plot> = [],
   territory: List<Plot> = [],
   patches: List<Patch> = [],
 }
@@ -22,11 +22,11 @@ pub fn random_draft(edit rng: random.Rng, latest: Map<Name, Draft>) -> Draft {
   territory = if rng.below(3) == 0 { [] } else { random_plots(edit rng, 2 * at) }
   if rng.below(8) == 0 { return Draft { district, revision, territory } }
 
-  plots = random_plots(edit rng, 2 * at)
+  ground = random_plots(edit rng, 2 * at)
   var cells = List.filled(8 + rng.below(12), List<Cell>())
   for spot in 0..12 {
     cell = Cell { x: 2 * at + spot % 3, y: spot / 3 }
-    if times_covered(plots, cell) > 0 { cells[rng.below(cells.size)].push(cell) }
+    if times_covered(ground, cell) > 0 { cells[rng.below(cells.size)].push(cell) }
   }
 
   first_name = rng.below(4)
@@ -34,7 +34,7 @@ pub fn random_draft(edit rng: random.Rng, latest: Map<Name, Draft>) -> Draft {
     Patch { district, name: "p{first_name + index}", area: 1 + rng.below(3), cells: cells[index] }
   })
 
-  Draft { district, revision, plots, territory, patches }
+  Draft { district, revision, ground, territory, patches }
 }
 
 // Cuts two columns and a margin into bands. Now and then a band is left out, or takes in a column
@@ -59,11 +59,11 @@ pub fn Draft.spoil(edit self, edit rng: random.Rng) {
   extra = Patch { district: @district, name: "extra", area: 1, cells: [] }
   match rng.below(8) {
     0 => @revision = rng.below(@revision + 3)
-    1 => @plots.push(Plot { low: anywhere, high: anywhere })
+    1 => @ground.push(Plot { low: anywhere, high: anywhere })
     2 => @patches.push(Patch { ..extra, name: "p{rng.below(5)}" })
     3 => @patches.push(Patch { ..extra, cells: [anywhere] })
     4 => @patches.push(Patch { ..extra, cells: @listed_cells().last_items(1) })
-    5 => @plots.clear()
+    5 => @ground.clear()
     6 => @territory.push(Plot { low: anywhere, high: anywhere })
     else => if not @patches.is_empty() { @patches[0].area += 1 }
   }
@@ -84,7 +84,7 @@ pub fn Draft.request(self, edit rng: random.Rng) -> Text {
 }
 
 fn Draft.lines(self) -> List<Text> {
-  @plots.map(plot => "GROUND {word(plot.low)} {word(plot.high)}\n")
+  @ground.map(plot => "GROUND {word(plot.low)} {word(plot.high)}\n")
     + @territory.map(plot => "TERRITORY {word(plot.low)} {word(plot.high)}\n")
     + @patches.map(patch => "PATCH {patch.name} {patch.area} {patch.cells.map(word).join(" ")}\n")
 }
@@ -102,14 +102,14 @@ pub fn Draft.refusals(self, latest: Map<Name, Draft>) -> List<Text> {
   others = latest.values().filter(it => it.district != @district)
   for spot in 0..64 {
     cell = Cell { x: spot % 8 - 1, y: spot / 8 - 1 }
-    (ground, territory) = (times_covered(@plots, cell), times_covered(@territory, cell))
-    if others.sum(it => times_covered(it.plots, cell)) + ground > 1 or territory > 1 {
+    (ground, territory) = (times_covered(@ground, cell), times_covered(@territory, cell))
+    if others.sum(it => times_covered(it.ground, cell)) + ground > 1 or territory > 1 {
       refusals.push("ERR overlap {word(cell)}")
     }
 
     for other in others {
       in_territory = ground + territory > 0 and times_covered(other.territory, cell) > 0
-      on_ground = territory > 0 and times_covered(other.plots, cell) > 0
+      on_ground = territory > 0 and times_covered(other.ground, cell) > 0
       if in_territory or on_ground { refusals.push("ERR trespass {word(cell)} {other.district}") }
     }
   }
@@ -118,10 +118,10 @@ pub fn Draft.refusals(self, latest: Map<Name, Draft>) -> List<Text> {
     if @patches.count(it => it.name == name) > 1 { refusals.push("ERR duplicate {name}") }
   }
 
-  if @plots == [] and @patches != [] { refusals.push("ERR no-ground") }
+  if @ground == [] and @patches != [] { refusals.push("ERR no-ground") }
 
   for cell in @listed_cells() {
-    if times_covered(@plots, cell) == 0 { refusals.push("ERR outside {word(cell)}") }
+    if times_covered(@ground, cell) == 0 { refusals.push("ERR outside {word(cell)}") }
     if @patches.count(it => it.cells.has(cell)) > 1 {
       refusals.push("ERR shared-cell {word(cell)}")
     }

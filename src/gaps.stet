@@ -139,7 +139,7 @@ fn ground_in(districts: Districts, window: Plot) -> Land {
       }
     }
 
-    plots.append(grid.plots_meeting(row.value().plots, window))
+    plots.append(grid.plots_meeting(row.value().ground, window))
   }
 
   saved_land(plots)

@@ -39,7 +39,7 @@ fn Model.reached_from(self, start: Patch) -> List<Patch> {
 
 fn Model.is_surveyed(self, x: Int, y: Int) -> Bool {
   @surveys.any((_, survey) => {
-    survey.plots.any(plot => plot.low.x <= x <= plot.high.x and plot.low.y <= y <= plot.high.y)
+    survey.ground.any(plot => plot.low.x <= x <= plot.high.x and plot.low.y <= y <= plot.high.y)
   })
 }
 

@@ -55,7 +55,7 @@ pub fn parse_survey<E>(
   var survey = Survey(district, revision)
   loop {
     match parse_survey_line(read_line()) {
-      :ground(plot) => survey.add_plot(plot)
+      :ground(plot) => survey.add_ground(plot)
       :territory(plot) => survey.add_territory(plot)
       :patch(name, area, cells) => survey.add_patch(name, area, cells)
       :end => return survey

@@ -29,7 +29,7 @@ pub fn submit(edit state: State, survey: Survey) {
   claim if succeeds {
     state.districts.row(survey.district) is some(saved)
       and saved.revision == survey.revision
-      and is_permutation(saved.plots, survey.plots)
+      and is_permutation(saved.ground, survey.ground)
       and is_permutation(saved.territory, survey.territory)
   }
 
@@ -54,7 +54,7 @@ pub fn submit(edit state: State, survey: Survey) {
   claim identical(state, old state)
     or state.districts.row(survey.district) == District {
       revision: survey.revision,
-      plots: survey.plots,
+      ground: survey.ground,
       load: survey.load,
       territory: survey.territory,
     }
@@ -62,7 +62,7 @@ pub fn submit(edit state: State, survey: Survey) {
   // No survey is taken that puts a patch off its district's ground, where the patch could be called
   // contained by land that nobody has looked at.
   claim if succeeds and survey.revision != (old state).revision(survey.district) {
-    every patch in survey.patches { faults.can_lie_in(patch, survey.plots) }
+    every patch in survey.patches { faults.can_lie_in(patch, survey.ground) }
   }
 
   // Nor is one taken that has any other fault.
@@ -81,7 +81,7 @@ pub fn submit(edit state: State, survey: Survey) {
   latest = state.revision(survey.district)
   if survey.revision != latest + 1 { fail Rejection.stale(latest) }
 
-  own_ground = check_patches(patches, survey.plots)
+  own_ground = check_patches(patches, survey.ground)
   territory.check_trespass(state.districts, survey.district, own_ground, land_of(survey.territory))
   state.districts.put(survey.district, district_of(survey))
   surveyed = region_ground(state.districts)
@@ -94,29 +94,29 @@ pub fn submit(edit state: State, survey: Survey) {
   }
 }
 
-// The patches are sorted by name. Returns the ground of the plots.
-fn check_patches(patches: [Patch], plots: [Plot]) -> Land {
+// The patches are sorted by name. Returns their ground, indexed.
+fn check_patches(patches: [Patch], ground: [Plot]) -> Land {
   proved require every j in 0..patches.size {
     every i in 0..j { patches[i].name <= patches[j].name }
   }
 
   claim if succeeds {
-    every cell: Cell { result.holds(cell) == covers(plots, cell) }
+    every cell: Cell { result.holds(cell) == covers(ground, cell) }
   }
 
   claim if succeeds { has_distinct_keys(patches) }
-  claim if fails reason { is_own_fault(reason, patches, plots) }
+  claim if fails reason { is_own_fault(reason, patches, ground) }
   claim if succeeds {
-    every reason: Rejection { not is_own_fault(reason, patches, plots) }
+    every reason: Rejection { not is_own_fault(reason, patches, ground) }
   }
 
   claim if succeeds {
-    every patch in patches { faults.can_lie_in(patch, plots) }
+    every patch in patches { faults.can_lie_in(patch, ground) }
   }
 
-  if plots.is_empty() and not patches.is_empty() { fail Rejection.no_ground }
+  if ground.is_empty() and not patches.is_empty() { fail Rejection.no_ground }
 
-  own_ground = land_of(plots)
+  own_ground = land_of(ground)
   for at, patch in patches {
     if at > 0 and patches[at - 1].name == patch.name { fail Rejection.duplicate(patch.name) }
     for cell in patch.cells {
@@ -130,7 +130,7 @@ fn check_patches(patches: [Patch], plots: [Plot]) -> Land {
 fn district_of(survey: Survey) -> District {
   District {
     revision: survey.revision,
-    plots: survey.plots,
+    ground: survey.ground,
     load: survey.load,
     territory: survey.territory,
   }
@@ -148,13 +148,13 @@ fn region_ground(saved: Districts) -> Land {
   prove districts == saved.entries().map(row => row.1)  // This is how the claims list them.
   if not total_load(districts).fits(region_quota) { fail Rejection.region_full }
 
-  surveyed = land_of(districts.flat_map(district => district.plots))
+  surveyed = land_of(districts.flat_map(district => district.ground))
   proof saved_map.plots_apart_have_sole_surveyors(saved)
   surveyed
 }
 
 fn total_load(districts: [District]) -> Load {
-  claim result.rows == districts.sum(it => it.load.rows)
+  claim result.ground_rows == districts.sum(it => it.load.ground_rows)
   claim result.patches == districts.sum(it => it.load.patches)
   claim result.cells == districts.sum(it => it.load.cells)
   claim result.territory_rows == districts.sum(it => it.load.territory_rows)
@@ -173,7 +173,7 @@ fn is_saved(state: State, survey: Survey, patches: [Patch]) -> Bool {
   claim if result {
     state.districts.row(survey.district) is some(saved)
       and saved.revision == survey.revision
-      and is_permutation(saved.plots, survey.plots)
+      and is_permutation(saved.ground, survey.ground)
       and is_permutation(saved.territory, survey.territory)
   }
 
@@ -181,7 +181,7 @@ fn is_saved(state: State, survey: Survey, patches: [Patch]) -> Bool {
 
   saved = state.districts.get(survey.district) else return false
   saved.revision == survey.revision
-    and in_grid_order(saved.plots) == in_grid_order(survey.plots)
+    and in_grid_order(saved.ground) == in_grid_order(survey.ground)
     and in_grid_order(saved.territory) == in_grid_order(survey.territory)
     and are_same_patches(parts_of(state.parts, survey.district), patches)
 }

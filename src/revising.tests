@@ -60,15 +60,15 @@ test "the random surveys get every kind of reply" {
 
 test "the region can be filled, but not passed, by its rows, its patches or its cells alone" {
   (rows, patches, cells) = (each(0, 1), each(0, 1), each(0, 1))  // how far over each will be
-  load = Load { rows: 999_999 + rows, patches: 199_999 + patches, cells: 999_999 + cells }
+  load = Load { ground_rows: 999_999 + rows, patches: 199_999 + patches, cells: 999_999 + cells }
   var state = State {}
-  state.districts.put("east", District { revision: 1, plots: [], load })
+  state.districts.put("east", District { revision: 1, ground: [], load })
 
   // The second revision takes the place of the first, and so needs no more room.
   cell = Cell { x: 0, y: 0 }
   for revision in 1..=2 {
     var survey = Survey("west", revision)
-    survey.add_plot(Plot { low: cell, high: cell })
+    survey.add_ground(Plot { low: cell, high: cell })
     survey.add_patch("ditch", 1, [cell])
     if rows + patches + cells > 0 {
       expect submit(edit state, survey) fails :region_full
@@ -81,9 +81,9 @@ test "the region can be filled, but not passed, by its rows, its patches or its 
 
 test "the region's territory can be filled, but not passed, however full its ground is" {
   over = each(0, 1)
-  load = Load { rows: 1_000_000, territory_rows: 999_998 + over }
+  load = Load { ground_rows: 1_000_000, territory_rows: 999_998 + over }
   var state = State {}
-  state.districts.put("east", District { revision: 1, plots: [], load })
+  state.districts.put("east", District { revision: 1, ground: [], load })
   for revision in 1..=2 - over {
     expect file(edit state, "west", survey_text(revision, ["TERRITORY 0,0 9,1"]))
       == if over > 0 { "ERR region-full" } else { "OK {revision}" }

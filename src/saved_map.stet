@@ -196,7 +196,7 @@ pub proof fn open_exactly_with_a_gap(state: State, id: Id) {
 
 pub spec fn is_surveyed(cell: Cell, districts: Districts) -> Bool {
   any name: Name {
-    districts.row(name) is some(district) and any plot in district.plots { plot.holds(cell) }
+    districts.row(name) is some(district) and any plot in district.ground { plot.holds(cell) }
   }
 }
 
@@ -232,7 +232,7 @@ pub spec fn has_sole_surveyors(districts: Districts) -> Bool {
 }
 
 pub spec fn has_surveyed(name: Name, cell: Cell, districts: Districts) -> Bool {
-  districts.row(name) is some(district) and covers(district.plots, cell)
+  districts.row(name) is some(district) and covers(district.ground, cell)
 }
 
 pub spec fn answers_for(name: Name, cell: Cell, districts: Districts) -> Bool {

@@ -9,8 +9,10 @@ import ./saved_map { has_sole_owners, is_stitched }
 import ./stitching { Summary }
 import ./surveys { Area, Load, Name, Patch, PatchKey }
 
-// What's kept of a district's latest survey. `plots` are its ground.
-pub data District { revision: Int, plots: List<Plot>, load: Load, territory: List<Plot> = [] }
+// What's kept of a district's latest survey.
+pub data District { revision: Int, ground: List<Plot>, load: Load, territory: List<Plot> = [] }
+
+pub District is store.Row { ground as "plots" }  // its name in saved data
 
 pub data Part { area: Area, cells: List<Cell>, infestation: Id }
 

@@ -5,7 +5,7 @@ const summary: Summary = Summary { status: :open, area: 5, lead: "west" }
 // Infestation 1 has ended, and its child is west's one patch.
 fn small_map() -> State {
   var state = State { last_id: 2, last_change: 3 }
-  state.districts.put("west", District { revision: 2, plots: [], load: Load {} })
+  state.districts.put("west", District { revision: 2, ground: [], load: Load {} })
   state.parts.put(("west", "ditch"), Part { area: 5, cells: [], infestation: 2 })
   state.live.put(2, Live { summary, parents: [1], change: 3 })
   state.ended.put(1, Ended { parents: [], children: [2] })
@@ -24,7 +24,7 @@ fn rule_broken_by(make_edit: fn(edit State)) -> Text? {
 }
 
 test "a district can't go back to an older revision" {
-  older = District { revision: 1, plots: [], load: Load {} }
+  older = District { revision: 1, ground: [], load: Load {} }
   expect rule_broken_by(state => state.districts.put("west", older))
     == "a survey is only replaced by the next revision"
 }

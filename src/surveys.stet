@@ -1,4 +1,5 @@
 // What a district sends, and how large it may be.
+import server/store
 import ./grid { Cell, Plot }
 import ./rejection { Rejection }
 
@@ -21,12 +22,13 @@ pub type PatchKey = (Name, Name)
 
 pub spec fn Patch.key(self) -> PatchKey { (@district, @name) }
 
-// How much room some surveys take. A plot takes one row for each cell of its height, which counts
-// in `rows` if it's ground.
-pub data Load { rows: Int = 0, patches: Int = 0, cells: Int = 0, territory_rows: Int = 0 }
+// How much room some surveys take. A plot takes one row for each cell of its height.
+pub data Load { ground_rows: Int = 0, patches: Int = 0, cells: Int = 0, territory_rows: Int = 0 }
+
+pub Load is store.Row { ground_rows as "rows" }  // its name in saved data
 
 const survey_quota: Load = Load {
-  rows: 50_000,
+  ground_rows: 50_000,
   patches: 10_000,
   cells: 50_000,
   territory_rows: 50_000,
@@ -34,7 +36,7 @@ const survey_quota: Load = Load {
 
 // Each survey has the whole region stitched again, so this bounds how long one can take.
 pub const region_quota: Load = Load {
-  rows: 1_000_000,
+  ground_rows: 1_000_000,
   patches: 200_000,
   cells: 1_000_000,
   territory_rows: 1_000_000,
@@ -42,7 +44,7 @@ pub const region_quota: Load = Load {
 
 pub fn Load.plus(self, other: Load) -> Load {
   Load {
-    rows: @rows + other.rows,
+    ground_rows: @ground_rows + other.ground_rows,
     patches: @patches + other.patches,
     cells: @cells + other.cells,
     territory_rows: @territory_rows + other.territory_rows,
@@ -50,7 +52,7 @@ pub fn Load.plus(self, other: Load) -> Load {
 }
 
 pub fn Load.fits(self, quota: Load) -> Bool {
-  @rows <= quota.rows
+  @ground_rows <= quota.ground_rows
     and @patches <= quota.patches
     and @cells <= quota.cells
     and @territory_rows <= quota.territory_rows
@@ -60,24 +62,24 @@ pub fn Load.fits(self, quota: Load) -> Bool {
 pub type Survey {
   pub readonly district: Name,
   pub readonly revision: Int,
-  pub readonly plots: List<Plot> = [],
+  pub readonly ground: List<Plot> = [],     // the land that it has surveyed
   pub readonly territory: List<Plot> = [],  // the land that it answers for, surveyed or not
   pub readonly patches: List<Patch> = [],
   pub readonly load: Load = Load {},
 }
   claim every patch in @patches { patch.district == @district }
-  claim @load.rows == @plots.sum(plot => plot.high.y - plot.low.y + 1) <= 50_000
+  claim @load.ground_rows == @ground.sum(plot => plot.high.y - plot.low.y + 1) <= 50_000
   claim @load.territory_rows == @territory.sum(plot => plot.high.y - plot.low.y + 1) <= 50_000
   claim @load.patches == @patches.size <= 10_000
   claim @load.cells == @patches.sum(patch => patch.cells.size) <= 50_000
 
 pub fn Survey.new(district: Name, revision: Int) -> Survey { Survey { district, revision } }
 
-pub fn Survey.add_plot(edit self, plot: Plot) {
-  claim fails == (old @load.rows + plot.rows() > 50_000)
+pub fn Survey.add_ground(edit self, plot: Plot) {
+  claim fails == (old @load.ground_rows + plot.rows() > 50_000)
 
-  @load = within_quota(@load.plus(Load { rows: plot.rows() }))
-  @plots.push(plot)
+  @load = within_quota(@load.plus(Load { ground_rows: plot.rows() }))
+  @ground.push(plot)
 }
 
 pub fn Survey.add_territory(edit self, plot: Plot) {

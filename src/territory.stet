@@ -31,7 +31,7 @@ pub fn check_trespass(districts: Districts, sender: Name, surveyed: Land, territ
     if name == sender { continue }
     shared = surveyed.shared_with(other.territory)
       else territory.shared_with(other.territory)
-      else territory.shared_with(other.plots)
+      else territory.shared_with(other.ground)
     if shared is some(cell) { fail Rejection.trespass(cell, name) }
   }
 }

@@ -172,7 +172,7 @@ pub proof fn summaries_carry_over(
 
 pub proof fn plots_apart_have_sole_surveyors(districts: Districts) {
   require every cell: Cell {
-    plots_holding(districts.entries().map(row => row.1).flat_map(district => district.plots), cell)
+    plots_holding(districts.entries().map(row => row.1).flat_map(district => district.ground), cell)
       <= 1
   }
 
@@ -185,15 +185,15 @@ pub proof fn plots_apart_have_sole_surveyors(districts: Districts) {
 spec fn is_surveyed_once(cell: Cell, all: [District]) -> Bool {
   every j in 0..all.size {
     every i in 0..j {
-      not (covers(all[i].plots, cell) and covers(all[j].plots, cell))
+      not (covers(all[i].ground, cell) and covers(all[j].ground, cell))
     }
   }
 }
 
 proof fn surveyors_add_up(cell: Cell, all: [District]) {
-  spec count = plots_holding(all.flat_map(district => district.plots), cell)
+  spec count = plots_holding(all.flat_map(district => district.ground), cell)
   claim if count == 0 {
-    every district in all { not covers(district.plots, cell) }
+    every district in all { not covers(district.ground, cell) }
   }
 
   claim if count <= 1 { is_surveyed_once(cell, all) }
