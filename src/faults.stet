@@ -35,8 +35,7 @@ pub spec fn is_own_fault(reason: Rejection, patches: [Patch], ground: [Plot]) ->
     :overlap(cell) => plots_holding(ground, cell) > 1
     :duplicate(name) => patches.count(patch => patch.name == name) > 1
     :no_ground => patches.size > 0 and ground.size == 0
-    :outside(cell) => (any patch in patches { patch.cells.has(cell) })
-      and not any plot in ground { plot.holds(cell) }
+    :outside(cell) => (any patch in patches { patch.cells.has(cell) }) and not covers(ground, cell)
     else => false
   }
 }
@@ -55,7 +54,5 @@ pub spec fn is_region_fault(reason: Rejection, districts: Districts) -> Bool {
 
 // A patch is in some plot even if it lists no cells.
 pub spec fn can_lie_in(patch: Patch, ground: [Plot]) -> Bool {
-  ground.size > 0 and every cell in patch.cells {
-    any plot in ground { plot.holds(cell) }
-  }
+  ground.size > 0 and every cell in patch.cells { covers(ground, cell) }
 }

@@ -1,6 +1,6 @@
 // Land is any set of cells, whether it's ground, which has been surveyed, or territory. It's
 // indexed here so that a cell can be looked up quickly.
-import ./grid { Cell, Coordinate, Plot }
+import ./grid { Cell, Coordinate, covers, Plot }
 
 // One row of a plot.
 pub data Strip { first: Cell, last_x: Coordinate } where first.x <= last_x
@@ -35,9 +35,7 @@ pub fn Land.of(plots: [Plot]) -> Land fails Overlap {
   }
 
   claim if succeeds {
-    every cell: Cell {
-      result.holds(cell) == any plot in plots { plot.holds(cell) }
-    }
+    every cell: Cell { result.holds(cell) == covers(plots, cell) }
   }
 
   var strips = strips_of(plots)
@@ -55,7 +53,7 @@ spec fn strips_holding(strips: [Strip], cell: Cell) -> Int {
 
 pub fn strips_of(plots: [Plot]) -> List<Strip> {
   claim every cell: Cell {
-    (any strip in result { strip.holds(cell) }) == any plot in plots { plot.holds(cell) }
+    (any strip in result { strip.holds(cell) }) == covers(plots, cell)
   }
 
   claim every cell: Cell { strips_holding(result, cell) == plots_holding(plots, cell) }
@@ -85,14 +83,9 @@ pub fn Land.has(self, cell: Cell) -> Bool {
 
 // Returns a cell that's both here and in one of the plots.
 pub fn Land.shared_with(self, plots: [Plot]) -> Cell? {
-  claim if result is some(cell) {
-    @holds(cell) and any plot in plots { plot.holds(cell) }
-  }
-
+  claim if result is some(cell) { @holds(cell) and covers(plots, cell) }
   claim if result is none {
-    every cell: Cell {
-      not @holds(cell) or not any plot in plots { plot.holds(cell) }
-    }
+    every cell: Cell { not @holds(cell) or not covers(plots, cell) }
   }
 
   if @strips.is_empty() { return none }

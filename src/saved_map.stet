@@ -195,9 +195,7 @@ pub proof fn open_exactly_with_a_gap(state: State, id: Id) {
 }
 
 pub spec fn is_surveyed(cell: Cell, districts: Districts) -> Bool {
-  any name: Name {
-    districts.row(name) is some(district) and any plot in district.ground { plot.holds(cell) }
-  }
+  any name: Name { has_surveyed(name, cell, districts) }
 }
 
 pub spec fn is_ground_of(surveyed: Land, districts: Districts) -> Bool {

@@ -35,9 +35,9 @@ pub type Lives = store.Table<Id, Live>
 pub type Departures = store.Table<(Name, Id), (), store.OnDisk>
 
 pub type State {
-  pub districts: store.Table<Name, District> = store.Table(),
-  pub parts: store.Table<PatchKey, Part, store.InMemory, PartIndexes> = store.Table(),
-  pub live: store.Table<Id, Live> = store.Table(),
+  pub districts: Districts = store.Table(),
+  pub parts: Parts = store.Table(),
+  pub live: Lives = store.Table(),
   pub ended: store.Table<Id, Ended, store.OnDisk> = store.Table(),
 
   // Each infestation, under the number of its latest change. Its earlier changes aren't kept, so
@@ -46,7 +46,7 @@ pub type State {
 
   // Each district, with each infestation that one of its parts has left, as all do when it ends.
   // Together with `parts`, this says who has ever had a part in what.
-  pub departures: store.Table<(Name, Id), (), store.OnDisk> = store.Table(),
+  pub departures: Departures = store.Table(),
 
   pub last_id: Id = 0,
   pub last_change: Int = 0,
