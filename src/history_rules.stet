@@ -1,5 +1,6 @@
-// The store's rules about identities, ancestry and the list of changes. Each looks up only what a
-// change has edited, and reads no row more than a few times, since one may have 200,000 parents.
+// The store's rules about identities, ancestry, the list of changes and departures. Each looks up
+// only what a change has edited, and reads no row more than a few times, since one may have 200,000
+// parents.
 part of state
 
 fn guard_ancestry(before: State, after: State, edit tx: saved_state.Tx) {
@@ -78,6 +79,8 @@ fn guard_changes(before: State, after: State, edit tx: saved_state.Tx) {
   tx.guard_rule("the changes list each infestation once", none_dropped and none_extra)
 }
 
+// Without its departure, a district would stop hearing of an infestation that it once had a part
+// in.
 fn guard_departures(before: State, after: State, edit tx: saved_state.Tx) {
   are_recorded = after.parts.all_changes(before.parts, (key, was, now) => {
     id = was?.infestation else return true

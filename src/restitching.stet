@@ -43,8 +43,15 @@ pub fn restitch(edit state: State, district: Name, revised: [Patch], surveyed: L
   ids = lineage.identify(sources, state.last_id)
 
   patch_ids = stitched.labels.map(label => ids[label])
-  var altered = remove_other_parts(edit state.parts, edit state.departures, district, revised)
-  altered.add_all(save_parts(edit state.parts, edit state.departures, region.patches, patch_ids))
+  var altered =
+    remove_parts_and_record_departures(edit state.parts, edit state.departures, district, revised)
+  also_altered = save_parts_and_record_departures(
+    edit state.parts,
+    edit state.departures,
+    region.patches,
+    patch_ids,
+  )
+  altered.add_all(also_altered)
 
   // Endings come first, so that callers hear of a parent before its children.
   end_other_infestations(edit state, ids, sources)
@@ -108,8 +115,10 @@ fn sources_of(stitched: Stitched, origins: [List<Id>]) -> List<List<Id>> {
   sources
 }
 
-// Returns the infestations that lost a part.
-fn remove_other_parts(
+// Removes the district's parts that aren't `kept`. Each departs from its infestation, which is
+// recorded so that MINE goes on listing it for the district. Returns the infestations that lost a
+// part.
+fn remove_parts_and_record_departures(
   edit parts: Parts,
   edit departures: Departures,
   district: Name,
@@ -148,8 +157,9 @@ fn remove_other_parts(
   altered
 }
 
-// `ids` has each patch's infestation. Returns the infestations that have a new or changed part.
-fn save_parts(
+// Saves each patch as a part of its infestation in `ids`, and records a departure if it was in
+// another. Returns the infestations that have a new or changed part.
+fn save_parts_and_record_departures(
   edit parts: Parts,
   edit departures: Departures,
   patches: [Patch],
@@ -245,6 +255,9 @@ fn announce(edit state: State, id: Id, previous: Int?) -> Int {
   if previous is some(change) { state.changes.remove(change) }
   state.last_change += 1
   state.changes.insert(state.last_change, id)
+
+  // A version without MINE recorded no departures, so MINE lists its changes for every district.
+  // This marks where those end. On a new map there are none, and the mark is change 1.
   if state.first_tracked_change is none { state.first_tracked_change = state.last_change }
   state.last_change
 }

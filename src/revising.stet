@@ -14,12 +14,13 @@ import ./territory
 
 // If this fails, the state is left half changed, and has to be discarded. The store does that.
 pub fn submit(edit state: State, survey: Survey) {
-  // A new revision stitches the map afresh, whatever was saved before.
-  claim if succeeds
-      and (is_stitched(old state) or survey.revision != (old state).revision(survey.district)) {
-    is_stitched(state)
-  }
+  // A survey that succeeds is either a new revision, or a repeat of the one that's saved.
+  spec is_new_revision = survey.revision != (old state).revision(survey.district)
 
+  // A new revision stitches the map afresh, whatever was saved before.
+  claim if succeeds and (is_stitched(old state) or is_new_revision) { is_stitched(state) }
+
+  // No cell comes to belong to two districts.
   claim if succeeds and has_sole_owners(old state.districts) { has_sole_owners(state.districts) }
 
   // No district stops hearing of an infestation, or begins to without having a part in it.
@@ -37,7 +38,7 @@ pub fn submit(edit state: State, survey: Survey) {
     has_same_patches(state.parts, survey.district, survey.patches)
   }
 
-  claim if succeeds and survey.revision != (old state).revision(survey.district) {
+  claim if succeeds and is_new_revision {
     every patch: Patch {
       has_patch(state.parts, patch)
         == belongs(patch, old state.parts, survey.district, survey.patches)
@@ -48,9 +49,13 @@ pub fn submit(edit state: State, survey: Survey) {
     other == survey.district or state.districts.row(other) == (old state.districts).row(other)
   }
 
-  // A survey is only refused for a fault that it has. The second claim says which region the first
-  // one judges. That a repeat isn't called stale is only tested.
+  // A survey is only refused for a fault that it has. That a repeat isn't called stale is only
+  // tested.
   claim if fails reason { is_fair(reason, survey, old state, state.districts) }
+
+  // An overlap with another district, or a full region, is a fault of the region with this survey
+  // in it. `is_fair` looks for those in `state.districts`, so even a refused survey has to be there
+  // just as it was sent, unless nothing was changed.
   claim identical(state, old state)
     or state.districts.row(survey.district) == District {
       revision: survey.revision,
@@ -61,12 +66,12 @@ pub fn submit(edit state: State, survey: Survey) {
 
   // No survey is taken that puts a patch off its district's ground, where the patch could be called
   // contained by land that nobody has looked at.
-  claim if succeeds and survey.revision != (old state).revision(survey.district) {
+  claim if succeeds and is_new_revision {
     every patch in survey.patches { faults.can_lie_in(patch, survey.ground) }
   }
 
   // Nor is one taken that has any other fault.
-  claim if succeeds and survey.revision != (old state).revision(survey.district) {
+  claim if succeeds and is_new_revision {
     every reason: Rejection { not is_fair(reason, survey, old state, state.districts) }
   }
 
