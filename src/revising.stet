@@ -154,6 +154,10 @@ fn region_ground(saved: Districts) -> Land {
   if not total_load(districts).fits(region_quota) { fail Rejection.region_full }
 
   surveyed = land_of(districts.flat_map(district => district.ground))
+  prove every cell: Cell {
+    surveyed.holds(cell) == any district in districts { covers(district.ground, cell) }
+  }
+
   proof saved_map.plots_apart_have_sole_surveyors(saved)
   surveyed
 }
