@@ -31,8 +31,6 @@ None.
 Restoring a backup takes the history back with it, so rules 5, 6 and 7 don't reach across a restore.
 
 ## Other rules
-- One peer maps one weed.
-- Cells that meet only at a corner touch.
 - Any cell that's in nobody's ground is unsurveyed, even if it's open water or outside the region.
 - The district with the most area in an infestation leads it. In a tie, it's the one whose name
   sorts first.
@@ -40,9 +38,6 @@ Restoring a backup takes the history back with it, so rules 5, 6 and 7 don't rea
   become their parents.
 - A piece that splits off with a new name and none of the old cells brings no ancestry with it.
   If a district swaps two patches' names, both identities end, and each new one descends from both.
-- Two patches of one district are joined if their cells touch, just as those of two districts are.
-- Districts are trusted to list every border cell of a patch. One that lists none is contained, even
-  on ground that's all edge.
 - When memory is short, even a survey that only withdraws patches may be turned away.
 - If the store has stopped taking surveys, other than for lack of room, the whole history is read
   before each is answered. It gets `damaged` if any of that is, even if the disk has a second fault.
